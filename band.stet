@@ -1,0 +1,38 @@
+// One band, and what it means for a list of them to cover a range.
+
+pub type Width = Int where it >= 1
+
+// A band holds the values from low to high, including both.
+pub data Band { name: Text, low: Int, high: Int, min_width: Width = 1 }
+
+// A band may hold more values than an Int can count.
+pub fn Band.width(self) -> i128 { i128(@high) - @low + 1 }
+
+// The claims are written in terms of the definitions below, which are never compiled.
+
+pub spec fn Band.holds(self, value: Int) -> Bool { @low <= value <= @high }
+
+// Each band has its minimum width, and begins just after the one before it.
+pub spec fn is_chain(bands: [Band]) -> Bool {
+  (every band in bands { band.high - band.low + 1 >= band.min_width })
+    and every i in 1..bands.size { bands[i].low == bands[i - 1].high + 1 }
+}
+
+pub spec fn covers(bands: [Band], low: Int, high: Int) -> Bool {
+  bands.size > 0 and is_chain(bands) and bands[0].low == low and bands[bands.size - 1].high == high
+}
+
+pub spec fn has_unique_names(bands: [Band]) -> Bool {
+  every i in 0..bands.size {
+    every j in 0..i { bands[j].name != bands[i].name }
+  }
+}
+
+pub proof fn chain_is_ordered(bands: [Band]) {
+  require is_chain(bands)
+  claim every i in 0..bands.size {
+    every j in 0..i { bands[j].high < bands[i].low }
+  }
+
+  if bands.size > 1 { chain_is_ordered(bands[..bands.size - 1]) }
+}
