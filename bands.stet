@@ -6,14 +6,17 @@ pub module
 must not panic
 
 import ./band as model { chain_is_ordered, covers, has_unique_names, is_chain }
+import ./changes { changes_between, is_exact_report }
 
 pub type Band = model.Band
+pub type Change = changes.Change
 pub type Width = model.Width
 
 // The bands, lowest first, and the range that they cover. The range includes both of its ends.
 pub type Bands { pub readonly all: List<Band>, pub readonly low: Int, pub readonly high: Int }
   claim covers(@all, @low, @high)
   claim has_unique_names(@all)
+  claim every method { @low == old @low and @high == old @high }
 
 // What's wrong with a list that was given to Bands.new. Each Text is the name of a band.
 pub type Flaw =
@@ -31,6 +34,19 @@ Flaw is Shown {
       :repeated_name(name) => "more than one band is named {name}"
       :gap_below(name) => "there's a gap between {name} and the band before it"
       :overlap_below(name) => "{name} begins before the band before it has ended"
+    }
+  }
+}
+
+// Why an edit was refused. Each Text is the name of a band.
+pub type Refusal = unknown_band(Text) | name_taken(Text) | too_narrow(Text)
+
+Refusal is Shown {
+  fn text(self) -> Text {
+    match self {
+      :unknown_band(name) => "no band is named {name}"
+      :name_taken(name) => "there's already a band named {name}"
+      :too_narrow(name) => "{name} would be narrower than its minimum width"
     }
   }
 }
@@ -76,4 +92,60 @@ pub fn Bands.band_named(self, name: Str) -> read Band? {
   claim every band in @all { (band.name == name) == (result == band) }
 
   try @all.first_where(band => band.name == name)
+}
+
+// Cuts a band in two. The values from `at` up go to a new band, and the rest stay. Both parts have
+// to be wide enough as they are, since a split pushes nothing.
+pub fn Bands.split(
+  edit self,
+  name: Str,
+  at: Int,
+  new_name: Str,
+  min_width: Width = 1,
+) -> List<Change> fails Refusal {
+  claim if succeeds { is_exact_report(result, old @all, @all) } else { identical(self, old self) }
+  claim succeeds
+    == ((old self).band_named(new_name) is none
+      and (old self).band_named(name) is some(band)
+      and at - band.low >= band.min_width
+      and band.high - at + 1 >= min_width)
+  claim every i, band in old @all {
+    if succeeds and band.name == name {
+      @all
+        == (old @all)[..i]
+          + [
+            Band { ..band, high: at - 1 },
+            Band { name: new_name, low: at, high: band.high, min_width },
+          ]
+          + (old @all)[i + 1..]
+    }
+  }
+
+  i = @position_of(name)
+  @check_name_is_free(new_name)
+  whole = @all[i]
+  if i128(at) - whole.low < whole.min_width { fail :too_narrow(name) }
+  upper = Band { name: new_name, low: at, high: whole.high, min_width }
+  if upper.width() < min_width { fail :too_narrow(new_name) }
+  lower = Band { ..whole, high: at - 1 }
+  @replace_all(@all[..i] + [lower, upper] + @all[i + 1..])
+}
+
+fn Bands.position_of(self, name: Str) -> Size fails Refusal {
+  @all.find_where(band => band.name == name) else fail :unknown_band(name)
+}
+
+fn Bands.check_name_is_free(self, name: Str) fails Refusal {
+  if @band_named(name) is not none { fail :name_taken(name) }
+}
+
+// Each edit builds a new list and ends here, so one that's refused partway has changed nothing.
+fn Bands.replace_all(edit self, take edited: List<Band>) -> List<Change> {
+  proved require covers(edited, @low, @high) and has_unique_names(edited)
+  claim @all == old edited and @low == old @low and @high == old @high
+  claim is_exact_report(result, old @all, @all)
+
+  report = changes_between(@all, edited)
+  @all = edited
+  report
 }

@@ -15,6 +15,12 @@ fn grades() -> Bands {
   ])
 }
 
+fn layout(scale: Bands) -> Text {
+  scale.all.map(band => "{band.name} {band.low}-{band.high}").join(", ")
+}
+
+fn change(low: Int, high: Int, from: Str, to: Str) -> Change { Change { low, high, from, to } }
+
 test "a value finds its band, up to both limits" {
   scale = grades()
   expect [0, 59, 60, 89, 90, 100].map(value => copy (scale.band_for(value)?.name else ""))
@@ -42,4 +48,20 @@ test "the range may be every Int" {
   scale = Bands.new([band("all", lowest, highest, highest)])
   expect scale.band_for(each(lowest, 0, highest))?.name == "all"
   expect scale.all[0].width() == i128(1) << 64
+}
+
+test "a split gives the upper part to a new band" {
+  var scale = grades()
+  expect scale.split("A", 97, "A+", 2) == [change(97, 100, "A", "A+")]
+  expect layout(scale) == "F 0-59, D 60-69, C 70-79, B 80-89, A 90-96, A+ 97-100"
+  expect scale.band_named("A+")?.min_width == 2
+}
+
+test "a split needs room for both parts, and a new name" {
+  var scale = grades()
+  expect scale.split("B", each(lowest, 79, 80, 84), "B+") fails :too_narrow("B")
+  expect scale.split("B", each(88, 90, highest), "B+", 3) fails :too_narrow("B+")
+  expect scale.split("B", 85, "A") fails :name_taken("A")
+  expect scale.split("E", 85, "B+") fails :unknown_band("E")
+  expect scale == grades()
 }
