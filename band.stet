@@ -12,6 +12,11 @@ pub fn Band.width(self) -> i128 { i128(@high) - @low + 1 }
 
 pub spec fn Band.holds(self, value: Int) -> Bool { @low <= value <= @high }
 
+// Only their limits differ.
+pub spec fn Band.is_same_band(self, other: Band) -> Bool {
+  self == Band { ..other, low: @low, high: @high }
+}
+
 // Each band has its minimum width, and begins just after the one before it.
 pub spec fn is_chain(bands: [Band]) -> Bool {
   (every band in bands { band.high - band.low + 1 >= band.min_width })

@@ -7,6 +7,7 @@ must not panic
 
 import ./band as model { chain_is_ordered, covers, has_unique_names, is_chain }
 import ./changes { changes_between, is_exact_report }
+import ./pushing { fit_above, fit_below, fits_above, fits_below, is_pushed_down, is_pushed_up }
 
 pub type Band = model.Band
 pub type Change = changes.Change
@@ -39,7 +40,7 @@ Flaw is Shown {
 }
 
 // Why an edit was refused. Each Text is the name of a band.
-pub type Refusal = unknown_band(Text) | name_taken(Text) | too_narrow(Text)
+pub type Refusal = unknown_band(Text) | name_taken(Text) | too_narrow(Text) | no_room | range_end
 
 Refusal is Shown {
   fn text(self) -> Text {
@@ -47,6 +48,8 @@ Refusal is Shown {
       :unknown_band(name) => "no band is named {name}"
       :name_taken(name) => "there's already a band named {name}"
       :too_narrow(name) => "{name} would be narrower than its minimum width"
+      :no_room => "the other bands wouldn't fit in the range at their minimum widths"
+      :range_end => "the ends of the range can't move"
     }
   }
 }
@@ -129,6 +132,35 @@ pub fn Bands.split(
   if upper.width() < min_width { fail :too_narrow(new_name) }
   lower = Band { ..whole, high: at - 1 }
   @replace_all(@all[..i] + [lower, upper] + @all[i + 1..])
+}
+
+// Moves the boundary below a band, so that the band begins at `to`. The bands that it runs into
+// shrink to their minimum widths, nearest first, and are pushed along.
+pub fn Bands.move_boundary(edit self, below: Str, to: Int) -> List<Change> fails Refusal {
+  spec before = old @all
+  claim if succeeds { is_exact_report(result, before, @all) } else { identical(self, old self) }
+  claim if (old self).band_named(below) is none { fails }
+  claim every i, band in before {
+    if band.name == below {
+      succeeds
+        == ((i > 0 or to == @low) and fits_below(before[..i], to) and fits_above(before[i..], to))
+    }
+  }
+
+  claim every i, band in before {
+    if succeeds and band.name == below {
+      @all.size == before.size
+        and @all[i].low == to
+        and is_pushed_down(before[..i], @all[..i])
+        and is_pushed_up(before[i..], @all[i..])
+    }
+  }
+
+  i = @position_of(below)
+  if i == 0 and to != @low { fail :range_end }
+  lower = fit_below(@all[..i], to)
+  upper = fit_above(@all[i..], to)
+  @replace_all(lower + upper)
 }
 
 fn Bands.position_of(self, name: Str) -> Size fails Refusal {

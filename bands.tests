@@ -65,3 +65,53 @@ test "a split needs room for both parts, and a new name" {
   expect scale.split("E", 85, "B+") fails :unknown_band("E")
   expect scale == grades()
 }
+
+test "a small move takes from one neighbor" {
+  var scale = grades()
+  expect scale.move_boundary(below: "B", to: 75) == [change(75, 79, "C", "B")]
+  expect scale.move_boundary(below: "B", to: 85) == [change(75, 84, "B", "C")]
+  expect scale.move_boundary(below: "B", to: 85) == []
+  expect layout(scale) == "F 0-59, D 60-69, C 70-84, B 85-89, A 90-100"
+}
+
+test "a boundary pushes down only as far as it has to" {
+  var scale = grades()
+  expect scale.move_boundary(below: "B", to: 72)
+    == [change(67, 69, "D", "C"), change(72, 79, "C", "B")]
+  expect layout(scale) == "F 0-59, D 60-66, C 67-71, B 72-89, A 90-100"
+}
+
+test "a boundary pushes up only as far as it has to" {
+  var scale = grades()
+  expect scale.move_boundary(below: "D", to: 77) == [
+    change(60, 69, "D", "F"),
+    change(70, 76, "C", "F"),
+    change(77, 79, "C", "D"),
+    change(80, 81, "B", "D"),
+    change(82, 86, "B", "C"),
+    change(90, 91, "A", "B"),
+  ]
+  expect layout(scale) == "F 0-76, D 77-81, C 82-86, B 87-91, A 92-100"
+}
+
+test "a boundary goes as far as the last value that leaves room, and no further" {
+  var scale = grades()
+  expect scale.move_boundary(below: "C", to: each(lowest, 0, 14, 87, 101, highest)) fails :no_room
+  expect scale == grades()
+  _ = scale.move_boundary(below: "C", to: 15)
+  expect layout(scale) == "F 0-9, D 10-14, C 15-79, B 80-89, A 90-100"
+  _ = scale.move_boundary(below: "C", to: 86)
+  expect layout(scale) == "F 0-9, D 10-85, C 86-90, B 91-95, A 96-100"
+}
+
+test "the bottom of the range doesn't move" {
+  var scale = grades()
+  expect scale.move_boundary(below: "F", to: each(-1, 1)) fails :range_end
+  expect scale.move_boundary(below: "F", to: 0) == []
+}
+
+test "a boundary can cross every Int" {
+  var scale = Bands.new([band("a", lowest, lowest), band("b", lowest + 1, highest)])
+  expect scale.move_boundary(below: "b", to: highest) == [change(lowest + 1, highest - 1, "b", "a")]
+  expect scale.move_boundary(below: "b", to: lowest) fails :no_room
+}

@@ -1,0 +1,90 @@
+// Fits a run of neighboring bands against a boundary that has moved. The nearest band stretches or
+// shrinks, and once it's down to its minimum width it pushes the next. The run's far end is an end
+// of the range, so it stays where it is.
+//
+// A boundary is given as the first value above it. The sums are done in i128s, since the range may
+// reach either end of Int.
+
+import ./band { Band, chain_is_ordered, covers, is_chain }
+import ./bands { Refusal }
+
+// Returns the run, made to begin at the boundary.
+pub fn fit_above(run: [Band], boundary: i128) -> List<Band> fails Refusal {
+  proved require is_chain(run) and boundary >= Int.min_value()
+  claim succeeds == fits_above(run, boundary)
+  claim if succeeds { is_pushed_up(run, result) }
+  claim if succeeds and run.size > 0 { covers(result, boundary, run[run.size - 1].high) }
+
+  proof chain_is_ordered(run)
+  var fitted = copy run, low = boundary
+  for i, band in run {
+    invariant fitted.size == run.size
+    invariant low
+      == if i == 0 { boundary } else { max(run[i - 1].high + 1, boundary + room_for(run[..i])) }
+    invariant if i > 0 {
+      covers(fitted[..i], boundary, low - 1) and low - 1 <= run[run.size - 1].high
+    }
+
+    invariant is_pushed_up(run[..i], fitted[..i])
+
+    if low > i128(run[run.size - 1].high) - band.min_width + 1 { fail :no_room }
+    high = max(band.high, Int(low + band.min_width - 1))
+    fitted[i] = Band { ..band, low: Int(low), high }
+    low = i128(high) + 1
+  }
+
+  fitted
+}
+
+// Returns the run, made to end just below the boundary.
+pub fn fit_below(run: [Band], boundary: Int) -> List<Band> fails Refusal {
+  proved require is_chain(run)
+  claim succeeds == fits_below(run, boundary)
+  claim if succeeds { is_pushed_down(run, result) }
+  claim if succeeds and run.size > 0 { covers(result, run[0].low, boundary - 1) }
+
+  proof chain_is_ordered(run)
+  var fitted = copy run, high = i128(boundary) - 1
+  for i, band in reverse run {
+    invariant fitted.size == run.size
+    invariant high + 1
+      == if i == run.size { boundary } else { min(run[i].low, boundary - room_for(run[i..])) }
+    invariant if i < run.size {
+      covers(fitted[i..], high + 1, boundary - 1) and high + 1 >= run[0].low
+    }
+
+    invariant is_pushed_down(run[i..], fitted[i..])
+
+    if high < i128(run[0].low) + band.min_width - 1 { fail :no_room }
+    low = min(band.low, Int(high - band.min_width + 1))
+    fitted[i] = Band { ..band, low, high: Int(high) }
+    high = i128(low) - 1
+  }
+
+  fitted
+}
+
+// The fewest values that these bands can hold between them.
+pub spec fn room_for(run: [Band]) -> Int { run.sum(band => band.min_width) }
+
+pub spec fn fits_above(run: [Band], boundary: Int) -> Bool {
+  run.size == 0 or boundary + room_for(run) <= run[run.size - 1].high + 1
+}
+
+pub spec fn fits_below(run: [Band], boundary: Int) -> Bool {
+  run.size == 0 or boundary - room_for(run) >= run[0].low
+}
+
+// Each band keeps its high, unless that would leave it too narrow. Then it has its minimum width.
+pub spec fn is_pushed_up(before: [Band], after: [Band]) -> Bool {
+  after.size == before.size and every i, was in before {
+    after[i].is_same_band(was) and after[i].high == max(was.high, after[i].low + was.min_width - 1)
+  }
+}
+
+// Each band keeps its low, unless that would leave it too narrow. Then it has its minimum width.
+pub spec fn is_pushed_down(before: [Band], after: [Band]) -> Bool {
+  after.size == before.size and every i, was in before {
+    after[i].is_same_band(was) and after[i].low == min(was.low, after[i].high - was.min_width + 1)
+  }
+}
