@@ -3,7 +3,13 @@
 pub type Width = Int where it >= 1
 
 // A band holds the values from low to high, including both.
-pub data Band { name: Text, low: Int, high: Int, min_width: Width = 1 }
+pub data Band {
+  name: Text,
+  low: Int,
+  high: Int,
+  min_width: Width = 1,
+  is_low_locked: Bool = false,  // Whether the boundary below this band is locked.
+}
 
 // A band may hold more values than an Int can count.
 pub fn Band.width(self) -> i128 { i128(@high) - @low + 1 }
@@ -30,6 +36,27 @@ pub spec fn covers(bands: [Band], low: Int, high: Int) -> Bool {
 pub spec fn has_unique_names(bands: [Band]) -> Bool {
   every i in 0..bands.size {
     every j in 0..i { bands[j].name != bands[i].name }
+  }
+}
+
+// Each locked boundary is where it was and is still locked, and no band has crossed it.
+pub spec fn keeps_locks(before: [Band], after: [Band]) -> Bool {
+  every locked in before {
+    if locked.is_low_locked {
+      is_locked_at(after, locked.low) and none_cross(before, after, locked.low)
+    }
+  }
+}
+
+pub spec fn is_locked_at(bands: [Band], boundary: Int) -> Bool {
+  any band in bands { band.is_low_locked and band.low == boundary }
+}
+
+spec fn none_cross(before: [Band], after: [Band], boundary: Int) -> Bool {
+  every was in before {
+    every now in after {
+      if was.name == now.name { (was.low < boundary) == (now.low < boundary) }
+    }
   }
 }
 

@@ -5,7 +5,7 @@ pub module
 
 must not panic
 
-import ./band as model { chain_is_ordered, covers, has_unique_names, is_chain }
+import ./band as model { chain_is_ordered, covers, has_unique_names, is_chain, keeps_locks }
 import ./changes { changes_between, is_exact_report }
 import ./pushing { fit_above, fit_below, fits_above, fits_below, is_pushed_down, is_pushed_up }
 
@@ -40,7 +40,13 @@ Flaw is Shown {
 }
 
 // Why an edit was refused. Each Text is the name of a band.
-pub type Refusal = unknown_band(Text) | name_taken(Text) | too_narrow(Text) | no_room | range_end
+pub type Refusal =
+  | unknown_band(Text)
+  | name_taken(Text)
+  | too_narrow(Text)
+  | locked(Text)
+  | no_room
+  | range_end
 
 Refusal is Shown {
   fn text(self) -> Text {
@@ -48,6 +54,7 @@ Refusal is Shown {
       :unknown_band(name) => "no band is named {name}"
       :name_taken(name) => "there's already a band named {name}"
       :too_narrow(name) => "{name} would be narrower than its minimum width"
+      :locked(name) => "the boundary below {name} is locked"
       :no_room => "the other bands wouldn't fit in the range at their minimum widths"
       :range_end => "the ends of the range can't move"
     }
@@ -106,7 +113,7 @@ pub fn Bands.split(
   new_name: Str,
   min_width: Width = 1,
 ) -> List<Change> fails Refusal {
-  claim if succeeds { is_exact_report(result, old @all, @all) } else { identical(self, old self) }
+  claim if succeeds { is_safe_edit(old @all, @all, result) } else { identical(self, old self) }
   claim succeeds
     == ((old self).band_named(new_name) is none
       and (old self).band_named(name) is some(band)
@@ -131,6 +138,7 @@ pub fn Bands.split(
   upper = Band { name: new_name, low: at, high: whole.high, min_width }
   if upper.width() < min_width { fail :too_narrow(new_name) }
   lower = Band { ..whole, high: at - 1 }
+  proof chain_is_ordered(@all)
   @replace_all(@all[..i] + [lower, upper] + @all[i + 1..])
 }
 
@@ -138,7 +146,7 @@ pub fn Bands.split(
 // shrink to their minimum widths, nearest first, and are pushed along.
 pub fn Bands.move_boundary(edit self, below: Str, to: Int) -> List<Change> fails Refusal {
   spec before = old @all
-  claim if succeeds { is_exact_report(result, before, @all) } else { identical(self, old self) }
+  claim if succeeds { is_safe_edit(before, @all, result) } else { identical(self, old self) }
   claim if (old self).band_named(below) is none { fails }
   claim every i, band in before {
     if band.name == below {
@@ -160,7 +168,24 @@ pub fn Bands.move_boundary(edit self, below: Str, to: Int) -> List<Change> fails
   if i == 0 and to != @low { fail :range_end }
   lower = fit_below(@all[..i], to)
   upper = fit_above(@all[i..], to)
+  proof chain_is_ordered(@all)
+  proof chain_is_ordered(lower + upper)
   @replace_all(lower + upper)
+}
+
+// Locks the boundary below a band. Until it's unlocked, an edit that would shift it is refused.
+pub fn Bands.lock_boundary(edit self, below: Str) fails Refusal {
+  claim fails == ((old self).band_named(below) is none)
+  claim sets_lock(old @all, @all, below, true)
+
+  @all[@position_of(below)].is_low_locked = true
+}
+
+pub fn Bands.unlock_boundary(edit self, below: Str) fails Refusal {
+  claim fails == ((old self).band_named(below) is none)
+  claim sets_lock(old @all, @all, below, false)
+
+  @all[@position_of(below)].is_low_locked = false
 }
 
 fn Bands.position_of(self, name: Str) -> Size fails Refusal {
@@ -174,10 +199,22 @@ fn Bands.check_name_is_free(self, name: Str) fails Refusal {
 // Each edit builds a new list and ends here, so one that's refused partway has changed nothing.
 fn Bands.replace_all(edit self, take edited: List<Band>) -> List<Change> {
   proved require covers(edited, @low, @high) and has_unique_names(edited)
+  proved require keeps_locks(@all, edited)
   claim @all == old edited and @low == old @low and @high == old @high
-  claim is_exact_report(result, old @all, @all)
+  claim is_safe_edit(old @all, @all, result)
 
   report = changes_between(@all, edited)
   @all = edited
   report
+}
+
+// What every edit promises, besides the claims on Bands itself.
+pub spec fn is_safe_edit(before: [Band], after: [Band], report: [Change]) -> Bool {
+  keeps_locks(before, after) and is_exact_report(report, before, after)
+}
+
+spec fn sets_lock(before: [Band], after: [Band], name: Str, is_low_locked: Bool) -> Bool {
+  after.size == before.size and every i, was in before {
+    after[i] == if was.name == name { Band { ..was, is_low_locked } } else { was }
+  }
 }

@@ -15,6 +15,16 @@ fn grades() -> Bands {
   ])
 }
 
+fn grades_locked_below(name: Str) -> Bands {
+  var scale = grades()
+  scale.lock_boundary(name)
+  scale
+}
+
+fn locks(scale: Bands) -> List<Int> {
+  scale.all.filter(band => band.is_low_locked).map(band => band.low)
+}
+
 fn layout(scale: Bands) -> Text {
   scale.all.map(band => "{band.name} {band.low}-{band.high}").join(", ")
 }
@@ -114,4 +124,41 @@ test "a boundary can cross every Int" {
   var scale = Bands.new([band("a", lowest, lowest), band("b", lowest + 1, highest)])
   expect scale.move_boundary(below: "b", to: highest) == [change(lowest + 1, highest - 1, "b", "a")]
   expect scale.move_boundary(below: "b", to: lowest) fails :no_room
+}
+
+test "a locked boundary doesn't move until it's unlocked" {
+  var scale = grades_locked_below("C")
+  expect scale.move_boundary(below: "C", to: each(69, 71)) fails :locked("C")
+  expect scale.move_boundary(below: "C", to: 70) == []
+  scale.unlock_boundary(below: "C")
+  expect scale.move_boundary(below: "C", to: 71) == [change(70, 70, "C", "D")]
+}
+
+test "a push may reach a lock, but not shift it" {
+  var scale = grades_locked_below("C")
+  expect scale.move_boundary(below: "A", to: 79) fails :locked("C")
+  expect scale.move_boundary(below: "D", to: 66) fails :locked("C")
+  expect scale == grades_locked_below("C")
+  _ = scale.move_boundary(below: "A", to: 80)
+  _ = scale.move_boundary(below: "D", to: 65)
+  expect layout(scale) == "F 0-64, D 65-69, C 70-74, B 75-79, A 80-100"
+}
+
+test "one boundary can't take a locked one's place" {
+  var scale = grades_locked_below("C")
+  expect scale.move_boundary(below: each("D", "B"), to: 70) fails :locked("C")
+}
+
+test "a band next to a lock can be split" {
+  var scale = grades_locked_below("C")
+  _ = scale.split("C", 75, "C+")
+  _ = scale.split("D", 65, "D+")
+  expect locks(scale) == [70]
+}
+
+test "only a band that's there can be moved, locked or unlocked" {
+  var scale = grades()
+  expect scale.move_boundary(below: "E", to: 50) fails :unknown_band("E")
+  expect scale.lock_boundary(below: "E") fails :unknown_band("E")
+  expect scale.unlock_boundary(below: "E") fails :unknown_band("E")
 }

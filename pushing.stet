@@ -12,7 +12,7 @@ import ./bands { Refusal }
 pub fn fit_above(run: [Band], boundary: i128) -> List<Band> fails Refusal {
   proved require is_chain(run) and boundary >= Int.min_value()
   claim succeeds == fits_above(run, boundary)
-  claim if succeeds { is_pushed_up(run, result) }
+  claim if succeeds { is_pushed_up(run, result) and locks_stay(run, result) }
   claim if succeeds and run.size > 0 { covers(result, boundary, run[run.size - 1].high) }
 
   proof chain_is_ordered(run)
@@ -25,8 +25,14 @@ pub fn fit_above(run: [Band], boundary: i128) -> List<Band> fails Refusal {
       covers(fitted[..i], boundary, low - 1) and low - 1 <= run[run.size - 1].high
     }
 
-    invariant is_pushed_up(run[..i], fitted[..i])
+    invariant is_pushed_up(run[..i], fitted[..i]) and locks_stay(run[..i], fitted[..i])
+    invariant every j in 0..i {
+      if run[j].is_low_locked { boundary + room_for(run[..j]) <= run[j].low }
+    }
 
+    invariant if i > 0 and run[0].is_low_locked { boundary == run[0].low }
+
+    if band.is_low_locked and low != band.low { fail :locked(band.name) }
     if low > i128(run[run.size - 1].high) - band.min_width + 1 { fail :no_room }
     high = max(band.high, Int(low + band.min_width - 1))
     fitted[i] = Band { ..band, low: Int(low), high }
@@ -40,7 +46,7 @@ pub fn fit_above(run: [Band], boundary: i128) -> List<Band> fails Refusal {
 pub fn fit_below(run: [Band], boundary: Int) -> List<Band> fails Refusal {
   proved require is_chain(run)
   claim succeeds == fits_below(run, boundary)
-  claim if succeeds { is_pushed_down(run, result) }
+  claim if succeeds { is_pushed_down(run, result) and locks_stay(run, result) }
   claim if succeeds and run.size > 0 { covers(result, run[0].low, boundary - 1) }
 
   proof chain_is_ordered(run)
@@ -53,10 +59,15 @@ pub fn fit_below(run: [Band], boundary: Int) -> List<Band> fails Refusal {
       covers(fitted[i..], high + 1, boundary - 1) and high + 1 >= run[0].low
     }
 
-    invariant is_pushed_down(run[i..], fitted[i..])
+    invariant is_pushed_down(run[i..], fitted[i..]) and locks_stay(run[i..], fitted[i..])
+    invariant every j in i..run.size {
+      if run[j].is_low_locked { boundary - room_for(run[j..]) >= run[j].low }
+    }
 
+    is_pushed = high < i128(band.low) + band.min_width - 1
+    if is_pushed and band.is_low_locked { fail :locked(band.name) }
     if high < i128(run[0].low) + band.min_width - 1 { fail :no_room }
-    low = min(band.low, Int(high - band.min_width + 1))
+    low = if is_pushed { Int(high - band.min_width + 1) } else { band.low }
     fitted[i] = Band { ..band, low, high: Int(high) }
     high = i128(low) - 1
   }
@@ -67,12 +78,23 @@ pub fn fit_below(run: [Band], boundary: Int) -> List<Band> fails Refusal {
 // The fewest values that these bands can hold between them.
 pub spec fn room_for(run: [Band]) -> Int { run.sum(band => band.min_width) }
 
+// The boundary itself is free to move, and there's room between it and each lock above it, and
+// between it and the top.
 pub spec fn fits_above(run: [Band], boundary: Int) -> Bool {
-  run.size == 0 or boundary + room_for(run) <= run[run.size - 1].high + 1
+  if run.size == 0 { return true }
+  (not run[0].is_low_locked or boundary == run[0].low)
+    and boundary + room_for(run) <= run[run.size - 1].high + 1
+    and every i, band in run {
+      if band.is_low_locked { boundary + room_for(run[..i]) <= band.low }
+    }
 }
 
+// There's room between the boundary and each lock below it, and between it and the bottom.
 pub spec fn fits_below(run: [Band], boundary: Int) -> Bool {
-  run.size == 0 or boundary - room_for(run) >= run[0].low
+  if run.size == 0 { return true }
+  boundary - room_for(run) >= run[0].low and every i, band in run {
+    if band.is_low_locked { boundary - room_for(run[i..]) >= band.low }
+  }
 }
 
 // Each band keeps its high, unless that would leave it too narrow. Then it has its minimum width.
@@ -86,5 +108,11 @@ pub spec fn is_pushed_up(before: [Band], after: [Band]) -> Bool {
 pub spec fn is_pushed_down(before: [Band], after: [Band]) -> Bool {
   after.size == before.size and every i, was in before {
     after[i].is_same_band(was) and after[i].low == min(was.low, after[i].high - was.min_width + 1)
+  }
+}
+
+spec fn locks_stay(before: [Band], after: [Band]) -> Bool {
+  after.size == before.size and every i, was in before {
+    if was.is_low_locked { after[i].low == was.low }
   }
 }
