@@ -7,7 +7,9 @@ must not panic
 
 import ./band as model { chain_is_ordered, covers, has_unique_names, is_chain, keeps_locks }
 import ./changes { changes_between, is_exact_report }
-import ./pushing { fit_above, fit_below, fits_above, fits_below, is_pushed_down, is_pushed_up }
+import ./pushing {
+  fit_above, fit_below, fits_above, fits_below, is_pushed_down, is_pushed_up, locks_stay,
+}
 
 pub type Band = model.Band
 pub type Change = changes.Change
@@ -173,6 +175,33 @@ pub fn Bands.move_boundary(edit self, below: Str, to: Int) -> List<Change> fails
   @replace_all(lower + upper)
 }
 
+// Gives a band new limits. Its neighbors stretch to meet it, or are pushed out of its way.
+pub fn Bands.resize(edit self, name: Str, low: Int, high: Int) -> List<Change> fails Refusal {
+  spec before = old @all
+  claim if succeeds { is_safe_edit(before, @all, result) } else { identical(self, old self) }
+  claim if (old self).band_named(name) is none { fails }
+  claim every i, band in before {
+    if band.name == name {
+      succeeds
+        == ((low == band.low or not band.is_low_locked)
+          and (old self).fits_between(before[..i], Band { ..band, low, high }, before[i + 1..]))
+    }
+  }
+
+  claim every i, band in before {
+    if succeeds and band.name == name {
+      is_placed(@all, before[..i], Band { ..band, low, high }, before[i + 1..])
+    }
+  }
+
+  i = @position_of(name)
+  if @all[i].is_low_locked and low != @all[i].low { fail :locked(name) }
+  edited = @place_between(@all[..i], Band { ..@all[i], low, high }, @all[i + 1..])
+  proof chain_is_ordered(@all)
+  proof chain_is_ordered(edited)
+  @replace_all(edited)
+}
+
 // Locks the boundary below a band. Until it's unlocked, an edit that would shift it is refused.
 pub fn Bands.lock_boundary(edit self, below: Str) fails Refusal {
   claim fails == ((old self).band_named(below) is none)
@@ -196,6 +225,25 @@ fn Bands.check_name_is_free(self, name: Str) fails Refusal {
   if @band_named(name) is not none { fail :name_taken(name) }
 }
 
+// Returns a cover of the range in which `band` has exactly its own limits.
+fn Bands.place_between(self, lower: [Band], band: Band, upper: [Band]) -> List<Band> fails Refusal {
+  proved require lower.size == 0 or is_chain(lower) and lower[0].low == @low
+  proved require upper.size == 0 or is_chain(upper) and upper[upper.size - 1].high == @high
+  claim succeeds == @fits_between(lower, band, upper)
+  claim if succeeds {
+    covers(result, @low, @high) and is_placed(result, lower, band, upper)
+  }
+
+  claim if succeeds {
+    locks_stay(lower, result[..lower.size]) and locks_stay(upper, result[lower.size + 1..])
+  }
+
+  if band.width() < band.min_width { fail :too_narrow(band.name) }
+  if lower.is_empty() and band.low != @low { fail :range_end }
+  if upper.is_empty() and band.high != @high { fail :range_end }
+  fit_below(lower, band.low) + [band] + fit_above(upper, i128(band.high) + 1)
+}
+
 // Each edit builds a new list and ends here, so one that's refused partway has changed nothing.
 fn Bands.replace_all(edit self, take edited: List<Band>) -> List<Change> {
   proved require covers(edited, @low, @high) and has_unique_names(edited)
@@ -211,6 +259,20 @@ fn Bands.replace_all(edit self, take edited: List<Band>) -> List<Change> {
 // What every edit promises, besides the claims on Bands itself.
 pub spec fn is_safe_edit(before: [Band], after: [Band], report: [Change]) -> Bool {
   keeps_locks(before, after) and is_exact_report(report, before, after)
+}
+
+spec fn Bands.fits_between(self, lower: [Band], band: Band, upper: [Band]) -> Bool {
+  band.high - band.low + 1 >= band.min_width
+    and (if lower.size == 0 { band.low == @low } else { fits_below(lower, band.low) })
+    and if upper.size == 0 { band.high == @high } else { fits_above(upper, band.high + 1) }
+}
+
+// The band is just as it was asked for, and the others have given way no more than they had to.
+spec fn is_placed(after: [Band], lower: [Band], band: Band, upper: [Band]) -> Bool {
+  after.size == lower.size + 1 + upper.size
+    and after[lower.size] == band
+    and is_pushed_down(lower, after[..lower.size])
+    and is_pushed_up(upper, after[lower.size + 1..])
 }
 
 spec fn sets_lock(before: [Band], after: [Band], name: Str, is_low_locked: Bool) -> Bool {

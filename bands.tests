@@ -162,3 +162,33 @@ test "only a band that's there can be moved, locked or unlocked" {
   expect scale.lock_boundary(below: "E") fails :unknown_band("E")
   expect scale.unlock_boundary(below: "E") fails :unknown_band("E")
 }
+
+test "a band that grows pushes both ways" {
+  var scale = grades()
+  expect scale.resize("C", 63, 86) == [
+    change(58, 59, "F", "D"),
+    change(63, 69, "D", "C"),
+    change(80, 86, "B", "C"),
+    change(90, 91, "A", "B"),
+  ]
+  expect layout(scale) == "F 0-57, D 58-62, C 63-86, B 87-91, A 92-100"
+}
+
+test "a band that shrinks or slides away leaves its values to its neighbors" {
+  var scale = grades()
+  expect scale.resize("C", 72, 76) == [change(70, 71, "C", "D"), change(77, 79, "C", "B")]
+  _ = scale.resize("C", 30, 39)
+  expect layout(scale) == "F 0-24, D 25-29, C 30-39, B 40-89, A 90-100"
+}
+
+test "a resize that's refused on one side changes nothing on the other" {
+  var scale = grades_locked_below("A")
+  expect scale.resize("C", 63, 85) fails :locked("A")
+  expect scale.resize("A", 91, 100) fails :locked("A")
+  expect scale.resize("B", 75, 88) fails :locked("A")
+  expect scale.resize("C", 14, 75) fails :no_room
+  expect scale.resize("C", 70, each(73, 69, lowest)) fails :too_narrow("C")
+  expect scale.resize("F", each(-1, 1), 50) fails :range_end
+  expect scale.resize("A", 90, each(99, 101, highest)) fails :range_end
+  expect scale == grades_locked_below("A")
+}

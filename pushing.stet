@@ -111,7 +111,7 @@ pub spec fn is_pushed_down(before: [Band], after: [Band]) -> Bool {
   }
 }
 
-spec fn locks_stay(before: [Band], after: [Band]) -> Bool {
+pub spec fn locks_stay(before: [Band], after: [Band]) -> Bool {
   after.size == before.size and every i, was in before {
     if was.is_low_locked { after[i].low == was.low }
   }
