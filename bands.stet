@@ -5,7 +5,9 @@ pub module
 
 must not panic
 
-import ./band as model { chain_is_ordered, covers, has_unique_names, is_chain, keeps_locks }
+import ./band as model {
+  chain_is_ordered, covers, has_unique_names, is_chain, is_locked_at, keeps_locks,
+}
 import ./changes { changes_between, is_exact_report }
 import ./pushing {
   fit_above, fit_below, fits_above, fits_below, is_pushed_down, is_pushed_up, locks_stay,
@@ -202,6 +204,56 @@ pub fn Bands.resize(edit self, name: Str, low: Int, high: Int) -> List<Change> f
   @replace_all(edited)
 }
 
+// Adds a band just below the named one, with exactly the limits that it has. The bands on each side
+// stretch to meet it, or are pushed out of its way.
+pub fn Bands.insert_below(edit self, name: Str, band: Band) -> List<Change> fails Refusal {
+  claim if succeeds { is_safe_edit(old @all, @all, result) } else { identical(self, old self) }
+  claim if (old self).band_named(name) is none { fails }
+  claim every i, neighbor in old @all {
+    if neighbor.name == name {
+      succeeds == (old self).can_insert(i, band) and (fails or is_inserted(old @all, @all, i, band))
+    }
+  }
+
+  @insert_at(@position_of(name), band)
+}
+
+// The same, just above the named band.
+pub fn Bands.insert_above(edit self, name: Str, band: Band) -> List<Change> fails Refusal {
+  claim if succeeds { is_safe_edit(old @all, @all, result) } else { identical(self, old self) }
+  claim if (old self).band_named(name) is none { fails }
+  claim every i, neighbor in old @all {
+    if neighbor.name == name {
+      succeeds == (old self).can_insert(i + 1, band)
+        and (fails or is_inserted(old @all, @all, i + 1, band))
+    }
+  }
+
+  @insert_at(@position_of(name) + 1, band)
+}
+
+fn Bands.insert_at(edit self, i: Size, band: Band) -> List<Change> fails Refusal {
+  proved require i <= @all.size
+  claim if succeeds { is_safe_edit(old @all, @all, result) } else { identical(self, old self) }
+  claim succeeds == (old self).can_insert(i, band)
+  claim if succeeds { is_inserted(old @all, @all, i, band) }
+
+  @check_name_is_free(band.name)
+  var added = copy band, upper = copy @all[i..]
+
+  // A lock holds a place, so it passes to a band that now begins there.
+  if not upper.is_empty() and upper[0].is_low_locked and upper[0].low == band.low {
+    upper[0].is_low_locked = false
+    added.is_low_locked = true
+  }
+
+  prove (added, upper) == with_lock_passed(band, @all[i..])
+  edited = @place_between(@all[..i], added, upper)
+  proof chain_is_ordered(@all)
+  proof chain_is_ordered(edited)
+  @replace_all(edited)
+}
+
 // Locks the boundary below a band. Until it's unlocked, an edit that would shift it is refused.
 pub fn Bands.lock_boundary(edit self, below: Str) fails Refusal {
   claim fails == ((old self).band_named(below) is none)
@@ -273,6 +325,23 @@ spec fn is_placed(after: [Band], lower: [Band], band: Band, upper: [Band]) -> Bo
     and after[lower.size] == band
     and is_pushed_down(lower, after[..lower.size])
     and is_pushed_up(upper, after[lower.size + 1..])
+}
+
+spec fn Bands.can_insert(self, i: Int, band: Band) -> Bool {
+  if not (0 <= i <= @all.size) { return false }
+  (added, upper) = with_lock_passed(band, @all[i..])
+  @band_named(band.name) is none and @fits_between(@all[..i], added, upper)
+}
+
+spec fn is_inserted(before: [Band], after: [Band], i: Int, band: Band) -> Bool {
+  if not (0 <= i <= before.size) { return false }
+  (added, upper) = with_lock_passed(band, before[i..])
+  is_placed(after, before[..i], added, upper)
+}
+
+spec fn with_lock_passed(band: Band, upper: [Band]) -> (Band, [Band]) {
+  if upper.size == 0 or not is_locked_at(upper[..1], band.low) { return (band, upper) }
+  (Band { ..band, is_low_locked: true }, [Band { ..upper[0], is_low_locked: false }] + upper[1..])
 }
 
 spec fn sets_lock(before: [Band], after: [Band], name: Str, is_low_locked: Bool) -> Bool {

@@ -192,3 +192,40 @@ test "a resize that's refused on one side changes nothing on the other" {
   expect scale.resize("A", 90, each(99, 101, highest)) fails :range_end
   expect scale == grades_locked_below("A")
 }
+
+test "an inserted band takes from both of its neighbors" {
+  var scale = grades()
+  expect scale.insert_below("D", band("E", 55, 66))
+    == [change(55, 59, "F", "E"), change(60, 66, "D", "E"), change(70, 71, "C", "D")]
+  expect layout(scale) == "F 0-54, E 55-66, D 67-71, C 72-79, B 80-89, A 90-100"
+}
+
+test "a band can be inserted at either end of the range" {
+  var scale = grades()
+  _ = scale.insert_below("F", band("absent", 0, 0))
+  _ = scale.insert_above("A", band("A+", 93, 100))
+  expect layout(scale) == "absent 0-0, F 1-59, D 60-69, C 70-79, B 80-87, A 88-92, A+ 93-100"
+}
+
+test "a band can be inserted on either side of a lock, which stays in its place" {
+  var scale = grades_locked_below("D")
+  _ = scale.insert_below("D", band("D-", 60, 62))
+  _ = scale.insert_above("F", band("E", 50, 59))
+  expect layout(scale) == "F 0-49, E 50-59, D- 60-62, D 63-69, C 70-79, B 80-89, A 90-100"
+  expect locks(scale) == [60]
+}
+
+test "an insert that breaks a rule changes nothing" {
+  var scale = grades_locked_below("D")
+  expect scale.insert_below(
+    "D",
+    each(band("E", 58, 62), band("E", 50, 58), band("E", 61, 63)),
+  ) fails :locked("D")
+  expect scale.insert_above("C", band("E", 60, 80)) fails :locked("D")
+  expect scale.insert_below("D", band("E", 60, 81)) fails :no_room
+  expect scale.insert_below("D", band("E", 58, 59, 3)) fails :too_narrow("E")
+  expect scale.insert_below("D", band("A", 50, 59)) fails :name_taken("A")
+  expect scale.insert_below("F", band("E", each(-1, 1), 5)) fails :range_end
+  expect scale.insert_above("A", band("E", 98, each(99, 101))) fails :range_end
+  expect scale == grades_locked_below("D")
+}
