@@ -48,6 +48,7 @@ pub type Refusal =
   | unknown_band(Text)
   | name_taken(Text)
   | too_narrow(Text)
+  | not_a_neighbor(Text)
   | locked(Text)
   | no_room
   | range_end
@@ -58,6 +59,7 @@ Refusal is Shown {
       :unknown_band(name) => "no band is named {name}"
       :name_taken(name) => "there's already a band named {name}"
       :too_narrow(name) => "{name} would be narrower than its minimum width"
+      :not_a_neighbor(name) => "{name} isn't next to the band that's being removed"
       :locked(name) => "the boundary below {name} is locked"
       :no_room => "the other bands wouldn't fit in the range at their minimum widths"
       :range_end => "the ends of the range can't move"
@@ -254,6 +256,38 @@ fn Bands.insert_at(edit self, i: Size, band: Band) -> List<Change> fails Refusal
   @replace_all(edited)
 }
 
+// Removes a band, and gives all of its values to the neighbor named `into`.
+pub fn Bands.remove(edit self, name: Str, into: Str) -> List<Change> fails Refusal {
+  spec before = old @all
+  claim if succeeds { is_safe_edit(before, @all, result) } else { identical(self, old self) }
+  claim if (old self).band_named(name) is none or (old self).band_named(into) is none { fails }
+  claim every i, removed in before {
+    every j, heir in before {
+      if removed.name == name and heir.name == into {
+        succeeds == ((i - j).abs() == 1 and not before[max(i, j)].is_low_locked)
+          and (fails or is_joined(before, @all, min(i, j), heir))
+      }
+    }
+  }
+
+  removed_at = @position_of(name)
+  heir_at = @position_of(into)
+  if (removed_at - heir_at).abs() != 1 { fail :not_a_neighbor(into) }
+  i = min(removed_at, heir_at)
+  lower = @all[i]
+  upper = @all[i + 1]
+  if upper.is_low_locked { fail :locked(upper.name) }
+  joined = Band {
+    ..@all[heir_at],
+    low: lower.low,
+    high: upper.high,
+    is_low_locked: lower.is_low_locked,
+  }
+
+  proof chain_is_ordered(@all)
+  @replace_all(@all[..i] + [joined] + @all[i + 2..])
+}
+
 // Locks the boundary below a band. Until it's unlocked, an edit that would shift it is refused.
 pub fn Bands.lock_boundary(edit self, below: Str) fails Refusal {
   claim fails == ((old self).band_named(below) is none)
@@ -342,6 +376,19 @@ spec fn is_inserted(before: [Band], after: [Band], i: Int, band: Band) -> Bool {
 spec fn with_lock_passed(band: Band, upper: [Band]) -> (Band, [Band]) {
   if upper.size == 0 or not is_locked_at(upper[..1], band.low) { return (band, upper) }
   (Band { ..band, is_low_locked: true }, [Band { ..upper[0], is_low_locked: false }] + upper[1..])
+}
+
+// The bands at i and i + 1 have become one, with the heir's name and minimum width.
+spec fn is_joined(before: [Band], after: [Band], i: Int, heir: Band) -> Bool {
+  if not (0 <= i < before.size - 1) { return false }
+  joined = Band {
+    ..before[i],
+    name: heir.name,
+    high: before[i + 1].high,
+    min_width: heir.min_width,
+  }
+
+  after == before[..i] + [joined] + before[i + 2..]
 }
 
 spec fn sets_lock(before: [Band], after: [Band], name: Str, is_low_locked: Bool) -> Bool {

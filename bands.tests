@@ -229,3 +229,28 @@ test "an insert that breaks a rule changes nothing" {
   expect scale.insert_above("A", band("E", 98, each(99, 101))) fails :range_end
   expect scale == grades_locked_below("D")
 }
+
+test "a removed band's values go to the neighbor that's chosen" {
+  var scale = grades()
+  expect scale.remove("D", into: "F") == [change(60, 69, "D", "F")]
+  expect scale.remove("B", into: "A") == [change(80, 89, "B", "A")]
+  expect scale.all == [band("F", 0, 69, 10), band("C", 70, 79, 5), band("A", 80, 100, 5)]
+}
+
+test "a locked boundary outlives the band above it, but can't be removed" {
+  var scale = grades_locked_below("D")
+  expect scale.remove("D", into: "F") fails :locked("D")
+  expect scale.remove("F", into: "D") fails :locked("D")
+  expect scale.remove("D", into: "C") == [change(60, 69, "D", "C")]
+  expect locks(scale) == [60]
+}
+
+test "a band needs a neighbor to take its values" {
+  var scale = grades()
+  expect scale.remove("D", into: "B") fails :not_a_neighbor("B")
+  expect scale.remove("D", into: "E") fails :unknown_band("E")
+  expect scale == grades()
+
+  var single = Bands.new([band("all", 0, 9)])
+  expect single.remove("all", into: "all") fails :not_a_neighbor("all")
+}
