@@ -1,0 +1,230 @@
+// Compares the package with a model that keeps a name for each of ten values. The model doesn't
+// push. It tries every possible layout, and picks the nearest one that breaks no rule.
+import bands { Band, Bands, Change }
+
+const value_count = 10
+
+type Name = a | b | c | d | e
+type Value = Int where -1 <= it <= value_count  // This includes one past each end of the range.
+type MinWidth = Int where 1 <= it <= 3
+type NewBand { name: Name, low: Value, high: Value, min_width: MinWidth, is_low_locked: Bool }
+
+type Edit =
+  | move_boundary(Name, Value)
+  | resize(Name, Value, Value)
+  | split(Name, Value, Name, MinWidth)
+  | insert_below(Name, NewBand)
+  | insert_above(Name, NewBand)
+  | remove(Name, Name)
+  | lock(Name)
+  | unlock(Name)
+
+type Model { owners: List<Name>, min_widths: Map<Name, Int>, locks: Set<Int> }
+
+fn order_of(owners: [Name]) -> List<Name> {
+  var order = copy owners
+  order.dedup()
+  order
+}
+
+fn low_of(owners: [Name], name: Name) -> Int? { owners.find(name) }
+fn high_of(owners: [Name], name: Name) -> Int? { owners.find_last_where(owner => owner == name) }
+
+fn spans(owners: [Name], name: Name, low: Int, high: Int) -> Bool {
+  low_of(owners, name) == low and high_of(owners, name) == high
+}
+
+// Every way to share `size` values among these bands, in this order.
+fn layouts(order: [Name], size: Int) -> List<List<Name>> {
+  if order.size == 1 { return [List.filled(size, order[0])] }
+  var found = List<List<Name>>()
+  for width in 1..size {
+    for rest in layouts(order[1..], size - width) {
+      found.push(List.filled(width, order[0]) + rest)
+    }
+  }
+
+  found
+}
+
+fn Model.allows(self, owners: [Name]) -> Bool {
+  order = order_of(owners)
+  if not order.all(
+    name => owners.count(owner => owner == name) >= (@min_widths.get(name) else panic("no width"))
+  ) {
+    return false
+  }
+
+  @locks.all(lock => {
+    below = owners[..lock] + @owners[..lock]
+    above = owners[lock..] + @owners[lock..]
+    not below.any(name => above.has(name))
+  })
+}
+
+fn Model.distance_to(self, owners: [Name]) -> Int {
+  order_of(@owners).sum(name => {
+    was = low_of(@owners, name) else panic("the band is in the order")
+    now = low_of(owners, name) else panic("a search never drops a band")
+    (now - was).abs()
+  })
+}
+
+fn Model.with_owners(self, owners: [Name]) -> Model? {
+  if @allows(owners) { Model { ..self, owners } } else { none }
+}
+
+fn Model.nearest(self, order: [Name], is_wanted: fn([Name]) -> Bool) -> Model? {
+  allowed = layouts(order, value_count).filter(owners => is_wanted(owners) and @allows(owners))
+  @with_owners(try allowed.min_by(owners => @distance_to(owners)))
+}
+
+fn Model.with_name(self, name: Name, min_width: Int) -> Model? {
+  if @owners.has(name) { return none }
+  var next = copy self
+  next.min_widths[name] = min_width
+  next
+}
+
+fn Model.with_band(self, position: Int, band: NewBand) -> Model? {
+  var order = order_of(@owners)
+  order.insert(position, band.name)
+  named = try @with_name(band.name, band.min_width)
+  var next = try named.nearest(order, owners => spans(owners, band.name, band.low, band.high))
+  if band.is_low_locked { next.locks.add(band.low) }
+  next
+}
+
+// Returns none if the edit has to be refused.
+fn Model.after(self, step: Edit) -> Model? {
+  order = order_of(@owners)
+  match step {
+    :move_boundary(name, to) => @nearest(order, owners => low_of(owners, name) == to)
+    :resize(name, low, high) => @nearest(order, owners => spans(owners, name, low, high))
+    :split(name, at, new_name, min_width) => {
+      if not ((try low_of(@owners, name)) < at <= (try high_of(@owners, name))) { return none }
+      owners = List.filled_by(value_count, i => if i >= at and @owners[i] == name {
+        new_name
+      } else {
+        @owners[i]
+      })
+
+      (try @with_name(new_name, min_width)).with_owners(owners)
+    }
+    :insert_below(name, band) => @with_band(try order.find(name), band)
+    :insert_above(name, band) => @with_band((try order.find(name)) + 1, band)
+    :remove(name, into) => {
+      if ((try order.find(name)) - (try order.find(into))).abs() != 1 { return none }
+      @with_owners(@owners.map(owner => if owner == name { into } else { owner }))
+    }
+    :lock(name) => Model { ..self, locks: @locks.union(Set.of([try low_of(@owners, name)])) }
+    :unlock(name) => Model { ..self, locks: @locks.difference(Set.of([try low_of(@owners, name)])) }
+  }
+}
+
+// The model's value 0 is `base` in the package.
+fn Model.as_bands(self, base: Int) -> List<Band> {
+  var all = List<Band>()
+  for value, name in @owners {
+    if value == 0 or @owners[value - 1] != name {
+      min_width = @min_widths.get(name) else panic("no width")
+      all.push(Band {
+        name: name.name,
+        low: base + value,
+        high: 0,
+        min_width,
+        is_low_locked: @locks.has(value),
+      })
+    }
+
+    all[all.size - 1].high = base + value
+  }
+
+  all
+}
+
+fn Model.changes_to(self, next: Model, base: Int) -> List<Change> {
+  var changes = List<Change>()
+  for value, from in @owners {
+    to = next.owners[value]
+    if from == to { continue }
+    if value == 0 or (@owners[value - 1], next.owners[value - 1]) != (from, to) {
+      changes.push(Change { low: base + value, high: 0, from: from.name, to: to.name })
+    }
+
+    changes[changes.size - 1].high = base + value
+  }
+
+  changes
+}
+
+fn NewBand.as_band(self, base: Int) -> Band {
+  Band {
+    name: @name.name,
+    low: base + @low,
+    high: base + @high,
+    min_width: @min_width,
+    is_low_locked: @is_low_locked,
+  }
+}
+
+fn apply(edit scale: Bands, step: Edit, base: Int) -> List<Change> {
+  match step {
+    :move_boundary(name, to) => return scale.move_boundary(name.name, base + to)
+    :resize(name, low, high) => return scale.resize(name.name, base + low, base + high)
+    :split(name, at, new_name, width) =>
+      return scale.split(name.name, base + at, new_name.name, width)
+    :insert_below(name, band) => return scale.insert_below(name.name, band.as_band(base))
+    :insert_above(name, band) => return scale.insert_above(name.name, band.as_band(base))
+    :remove(name, into) => return scale.remove(name.name, into.name)
+    :lock(name) => scale.lock_boundary(name.name)
+    :unlock(name) => scale.unlock_boundary(name.name)
+  }
+
+  []
+}
+
+fn check_edits(steps: [Edit], base: Int) {
+  var model = Model {
+    owners: [:a, :a, :b, :b, :b, :c, :c, :c, :d, :d],
+    min_widths: Map.of_pairs([(Name.a, 1), (Name.b, 2), (Name.c, 1), (Name.d, 1)]),
+    locks: Set(),
+  }
+
+  var scale = Bands.new(model.as_bands(base))
+  for step in steps {
+    if model.after(step) is some(next) {
+      expect apply(edit scale, step, base) == model.changes_to(next, base)
+      model = next
+    } else {
+      expect apply(edit scale, step, base) fails _
+    }
+
+    expect scale.all == model.as_bands(base)
+    for value in -1..=value_count {
+      expect scale.band_for(base + value)?.name == model.owners.get(value)?.name
+    }
+  }
+}
+
+test "any series of edits agrees with the model" (steps: List<Edit>) {
+  check_edits(steps, each(-4, Int.min_value() + 1, Int.max_value() - value_count))
+}
+
+// Most generated edits are refused, so this makes sure of the ones that only just fit.
+test "every edit of four bands agrees with the model, wherever the lock is" {
+  set_time_limit(120s)
+  name = each(Name.all)
+  lock = Edit.lock(each(Name.all))  // No band is named e yet, so that one locks nothing.
+  for other in Name.all { check_edits([lock, :remove(name, other)], 0) }
+  for low in -1..=value_count {
+    check_edits([lock, :move_boundary(name, low)], 0)
+    check_edits([lock, :split(name, low, :e, 2)], 0)
+    for high in -1..=value_count {
+      band = NewBand { name: :e, low, high, min_width: 1, is_low_locked: false }
+      check_edits([lock, :resize(name, low, high)], 0)
+      check_edits([lock, :insert_below(name, band)], 0)
+      check_edits([lock, :insert_above(name, band)], 0)
+    }
+  }
+}
