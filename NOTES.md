@@ -12,3 +12,13 @@
 4. No edit shifts a locked boundary.
 5. The stretches that an edit reports are exactly the values whose band changed.
 6. An edit that's refused changes nothing, and an edit that breaks no rule isn't refused.
+
+## Other rules that a user would notice
+- Names are compared exactly, so "a" and "A" are different bands, and a name may be empty.
+- A move or a resize that changes nothing succeeds and reports nothing, even at a lock or an end of the range.
+- Locking a boundary that's already locked, or unlocking one that isn't, succeeds. So does locking below the lowest band, though that end never moves anyway.
+- To insert at a locked boundary, the new band has to begin at it or end just below it. If it begins there, it takes over `is_low_locked`, as does a band that takes the values of a removed band just below it.
+- An inserted band stays next to the band that was named, however far away its limits are. It never swallows or splits another band.
+- A band that takes a removed band's values keeps its own minimum width. The only band can't be removed.
+- A stretch has one old band and one new band, so two stretches may touch.
+- If an edit breaks several rules, the refusal names just one.
