@@ -144,7 +144,6 @@ pub fn Bands.split(
   upper = Band { name: new_name, low: at, high: whole.high, min_width }
   if upper.width() < min_width { fail :too_narrow(new_name) }
   lower = Band { ..whole, high: at - 1 }
-  proof chain_is_ordered(@all)
   @replace_all(@all[..i] + [lower, upper] + @all[i + 1..])
 }
 

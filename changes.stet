@@ -19,7 +19,6 @@ pub fn changes_between(before: [Band], after: [Band]) -> List<Change> {
   proof chain_is_ordered(after)
   var changes = List<Change>(), i = 0, j = 0
   while i < before.size and j < after.size {
-    invariant (i == before.size) == (j == after.size)
     invariant if i < before.size {
       before[i].low <= after[j].high and after[j].low <= before[i].high
     }
@@ -28,8 +27,9 @@ pub fn changes_between(before: [Band], after: [Band]) -> List<Change> {
       every change in changes { change.high < max(before[i].low, after[j].low) }
     }
 
-    invariant is_ascending(changes)
+    // The report is exact for every pair of bands that the walk has passed.
     invariant every change in changes { is_real(change, before, after) }
+    invariant is_ascending(changes)
     invariant every a in 0..before.size {
       every b in 0..after.size {
         if a < i or b < j { is_reported(changes, before[a], after[b]) }

@@ -37,12 +37,8 @@ pub fn move_is_gentlest(edit scale: Bands, i: Size, rival: [Band]) {
   prove every j in i..=before.size {
     rival[i].low + room_for(before[i..j])
       <= if j < before.size { rival[j].low } else { scale.high + 1 }
-  } by {
-    leaves_room(before, rival, i, j)
   }
 
-  prove every j in 0..i { before[..i][j..] == before[j..i] }
-  prove every j in 0..before.size - i { before[i..][..j] == before[i..i + j] }
   _ = scale.move_boundary(copy scale.all[i].name, rival[i].low)
   prove every j in i..before.size { scale.all[j].low <= max(before[j].low, rival[j].low) } by {
     pushes_up_least(before, scale.all, rival, i, j)

@@ -18,19 +18,17 @@ pub fn fit_above(run: [Band], boundary: i128) -> List<Band> fails Refusal {
   proof chain_is_ordered(run)
   var fitted = copy run, low = boundary
   for i, band in run {
-    invariant fitted.size == run.size
+    // The bands below i are done. Each was pushed no further than it had to be.
+    invariant is_pushed_up(run[..i], fitted[..i]) and locks_stay(run[..i], fitted[..i])
     invariant low
       == if i == 0 { boundary } else { max(run[i - 1].high + 1, boundary + room_for(run[..i])) }
     invariant if i > 0 {
       covers(fitted[..i], boundary, low - 1) and low - 1 <= run[run.size - 1].high
     }
 
-    invariant is_pushed_up(run[..i], fitted[..i]) and locks_stay(run[..i], fitted[..i])
     invariant every j in 0..i {
       if run[j].is_low_locked { boundary + room_for(run[..j]) <= run[j].low }
     }
-
-    invariant if i > 0 and run[0].is_low_locked { boundary == run[0].low }
 
     if band.is_low_locked and low != band.low { fail :locked(band.name) }
     if low > i128(run[run.size - 1].high) - band.min_width + 1 { fail :no_room }
@@ -52,14 +50,14 @@ pub fn fit_below(run: [Band], boundary: Int) -> List<Band> fails Refusal {
   proof chain_is_ordered(run)
   var fitted = copy run, high = i128(boundary) - 1
   for i, band in reverse run {
-    invariant fitted.size == run.size
+    // The bands from i up are done. Each was pushed no further than it had to be.
+    invariant is_pushed_down(run[i..], fitted[i..]) and locks_stay(run[i..], fitted[i..])
     invariant high + 1
       == if i == run.size { boundary } else { min(run[i].low, boundary - room_for(run[i..])) }
     invariant if i < run.size {
       covers(fitted[i..], high + 1, boundary - 1) and high + 1 >= run[0].low
     }
 
-    invariant is_pushed_down(run[i..], fitted[i..]) and locks_stay(run[i..], fitted[i..])
     invariant every j in i..run.size {
       if run[j].is_low_locked { boundary - room_for(run[j..]) >= run[j].low }
     }
