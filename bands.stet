@@ -12,6 +12,7 @@ import ./changes { changes_between, is_exact_report }
 import ./pushing {
   fit_above, fit_below, fits_above, fits_below, is_pushed_down, is_pushed_up, locks_stay,
 }
+import ./reasons { is_flaw_of, is_unknown, stops_removal, stops_split }
 
 pub type Band = model.Band
 pub type Change = changes.Change
@@ -71,6 +72,7 @@ Refusal is Shown {
 pub fn Bands.new(take all: List<Band>) -> Bands fails Flaw {
   claim succeeds == (old all.size > 0 and is_chain(old all) and has_unique_names(old all))
   claim if succeeds { result.all == old all }
+  claim if fails flaw { is_flaw_of(flaw, old all) }
 
   if all.is_empty() { fail :no_bands }
   var names = Set<Text>()
@@ -120,6 +122,10 @@ pub fn Bands.split(
   min_width: Width = 1,
 ) -> List<Change> fails Refusal {
   claim if succeeds { is_safe_edit(old @all, @all, result) } else { identical(self, old self) }
+  claim if fails refusal {
+    stops_split(refusal, old @all, name, at, new_name, min_width)
+  }
+
   claim succeeds
     == ((old self).band_named(new_name) is none
       and (old self).band_named(name) is some(band)
@@ -259,6 +265,7 @@ fn Bands.insert_at(edit self, i: Size, band: Band) -> List<Change> fails Refusal
 pub fn Bands.remove(edit self, name: Str, into: Str) -> List<Change> fails Refusal {
   spec before = old @all
   claim if succeeds { is_safe_edit(before, @all, result) } else { identical(self, old self) }
+  claim if fails refusal { stops_removal(refusal, before, name, into) }
   claim if (old self).band_named(name) is none or (old self).band_named(into) is none { fails }
   claim every i, removed in before {
     every j, heir in before {
@@ -290,6 +297,7 @@ pub fn Bands.remove(edit self, name: Str, into: Str) -> List<Change> fails Refus
 // Locks the boundary below a band. Until it's unlocked, an edit that would shift it is refused.
 pub fn Bands.lock_boundary(edit self, below: Str) fails Refusal {
   claim fails == ((old self).band_named(below) is none)
+  claim if fails refusal { is_unknown(refusal, old @all, below) }
   claim sets_lock(old @all, @all, below, true)
 
   @all[@position_of(below)].is_low_locked = true
@@ -297,6 +305,7 @@ pub fn Bands.lock_boundary(edit self, below: Str) fails Refusal {
 
 pub fn Bands.unlock_boundary(edit self, below: Str) fails Refusal {
   claim fails == ((old self).band_named(below) is none)
+  claim if fails refusal { is_unknown(refusal, old @all, below) }
   claim sets_lock(old @all, @all, below, false)
 
   @all[@position_of(below)].is_low_locked = false
