@@ -48,7 +48,7 @@ pub spec fn keeps_locks(before: [Band], after: [Band]) -> Bool {
   }
 }
 
-pub spec fn is_locked_at(bands: [Band], boundary: Int) -> Bool {
+spec fn is_locked_at(bands: [Band], boundary: Int) -> Bool {
   any band in bands { band.is_low_locked and band.low == boundary }
 }
 
@@ -58,6 +58,12 @@ spec fn none_cross(before: [Band], after: [Band], boundary: Int) -> Bool {
       if was.name == now.name { (was.low < boundary) == (now.low < boundary) }
     }
   }
+}
+
+// A band that's inserted where a locked one begins takes over its lock.
+pub spec fn with_lock_passed(band: Band, upper: [Band]) -> (Band, [Band]) {
+  if upper.size == 0 or not is_locked_at(upper[..1], band.low) { return (band, upper) }
+  (Band { ..band, is_low_locked: true }, [Band { ..upper[0], is_low_locked: false }] + upper[1..])
 }
 
 pub proof fn chain_is_ordered(bands: [Band]) {

@@ -6,13 +6,16 @@ pub module
 must not panic
 
 import ./band as model {
-  chain_is_ordered, covers, has_unique_names, is_chain, is_locked_at, keeps_locks,
+  chain_is_ordered, covers, has_unique_names, is_chain, keeps_locks, with_lock_passed,
 }
 import ./changes { changes_between, is_exact_report }
 import ./pushing {
   fit_above, fit_below, fits_above, fits_below, is_pushed_down, is_pushed_up, locks_stay,
 }
-import ./reasons { is_flaw_of, is_unknown, stops_removal, stops_split }
+import ./reasons {
+  is_flaw_of, is_unknown, stops_insert, stops_move, stops_placing, stops_removal, stops_resize,
+  stops_split,
+}
 
 pub type Band = model.Band
 pub type Change = changes.Change
@@ -159,6 +162,7 @@ pub fn Bands.move_boundary(edit self, below: Str, to: Int) -> List<Change> fails
   spec before = old @all
   claim if succeeds { is_safe_edit(before, @all, result) } else { identical(self, old self) }
   claim if (old self).band_named(below) is none { fails }
+  claim if fails refusal { stops_move(refusal, before, below, to) }
   claim every i, band in before {
     if band.name == below {
       succeeds
@@ -189,6 +193,7 @@ pub fn Bands.resize(edit self, name: Str, low: Int, high: Int) -> List<Change> f
   spec before = old @all
   claim if succeeds { is_safe_edit(before, @all, result) } else { identical(self, old self) }
   claim if (old self).band_named(name) is none { fails }
+  claim if fails refusal { stops_resize(refusal, old self, name, low, high) }
   claim every i, band in before {
     if band.name == name {
       succeeds
@@ -222,6 +227,12 @@ pub fn Bands.insert_below(edit self, name: Str, band: Band) -> List<Change> fail
     }
   }
 
+  claim if fails refusal {
+    is_unknown(refusal, old @all, name) or any i, neighbor in old @all {
+      neighbor.name == name and stops_insert(refusal, old self, i, band)
+    }
+  }
+
   @insert_at(@position_of(name), band)
 }
 
@@ -236,6 +247,12 @@ pub fn Bands.insert_above(edit self, name: Str, band: Band) -> List<Change> fail
     }
   }
 
+  claim if fails refusal {
+    is_unknown(refusal, old @all, name) or any i, neighbor in old @all {
+      neighbor.name == name and stops_insert(refusal, old self, i + 1, band)
+    }
+  }
+
   @insert_at(@position_of(name) + 1, band)
 }
 
@@ -244,6 +261,7 @@ fn Bands.insert_at(edit self, i: Size, band: Band) -> List<Change> fails Refusal
   claim if succeeds { is_safe_edit(old @all, @all, result) } else { identical(self, old self) }
   claim succeeds == (old self).can_insert(i, band)
   claim if succeeds { is_inserted(old @all, @all, i, band) }
+  claim if fails refusal { stops_insert(refusal, old self, i, band) }
 
   @check_name_is_free(band.name)
   var added = copy band, upper = copy @all[i..]
@@ -324,6 +342,7 @@ fn Bands.place_between(self, lower: [Band], band: Band, upper: [Band]) -> List<B
   proved require lower.size == 0 or is_chain(lower) and lower[0].low == @low
   proved require upper.size == 0 or is_chain(upper) and upper[upper.size - 1].high == @high
   claim succeeds == @fits_between(lower, band, upper)
+  claim if fails refusal { stops_placing(refusal, self, lower, band, upper) }
   claim if succeeds {
     covers(result, @low, @high) and is_placed(result, lower, band, upper)
   }
@@ -379,11 +398,6 @@ spec fn is_inserted(before: [Band], after: [Band], i: Int, band: Band) -> Bool {
   if not (0 <= i <= before.size) { return false }
   (added, upper) = with_lock_passed(band, before[i..])
   is_placed(after, before[..i], added, upper)
-}
-
-spec fn with_lock_passed(band: Band, upper: [Band]) -> (Band, [Band]) {
-  if upper.size == 0 or not is_locked_at(upper[..1], band.low) { return (band, upper) }
-  (Band { ..band, is_low_locked: true }, [Band { ..upper[0], is_low_locked: false }] + upper[1..])
 }
 
 // The bands at i and i + 1 have become one, with the heir's name and minimum width.

@@ -7,11 +7,13 @@
 
 import ./band { Band, chain_is_ordered, covers, is_chain }
 import ./bands { Refusal }
+import ./reasons { stops_above, stops_below }
 
 // Returns the run, made to begin at the boundary.
 pub fn fit_above(run: [Band], boundary: i128) -> List<Band> fails Refusal {
   proved require is_chain(run) and boundary >= Int.min_value()
   claim succeeds == fits_above(run, boundary)
+  claim if fails refusal { stops_above(refusal, run, boundary) }
   claim if succeeds { is_pushed_up(run, result) and locks_stay(run, result) }
   claim if succeeds and run.size > 0 { covers(result, boundary, run[run.size - 1].high) }
 
@@ -44,6 +46,7 @@ pub fn fit_above(run: [Band], boundary: i128) -> List<Band> fails Refusal {
 pub fn fit_below(run: [Band], boundary: Int) -> List<Band> fails Refusal {
   proved require is_chain(run)
   claim succeeds == fits_below(run, boundary)
+  claim if fails refusal { stops_below(refusal, run, boundary) }
   claim if succeeds { is_pushed_down(run, result) and locks_stay(run, result) }
   claim if succeeds and run.size > 0 { covers(result, run[0].low, boundary - 1) }
 
