@@ -52,7 +52,7 @@ spec fn is_locked_at(bands: [Band], boundary: Int) -> Bool {
   any band in bands { band.is_low_locked and band.low == boundary }
 }
 
-spec fn none_cross(before: [Band], after: [Band], boundary: Int) -> Bool {
+pub spec fn none_cross(before: [Band], after: [Band], boundary: Int) -> Bool {
   every was in before {
     every now in after {
       if was.name == now.name { (was.low < boundary) == (now.low < boundary) }

@@ -1,8 +1,10 @@
 // This file is only here for its proofs. The claims on each edit restate its rule. These are about
 // the harm that a user would meet if a rule were wrong, and don't mention how bands are pushed.
 
-import ./band { Band, covers, is_chain }
-import ./bands { Bands, Change, is_safe_edit }
+part proofs/rivals
+
+import ./band { Band, chain_is_ordered, covers, is_chain, none_cross }
+import ./bands { Bands, Change, Refusal, is_safe_edit }
 import ./pushing { is_pushed_down, is_pushed_up, room_for }
 
 // Someone who reclassifies only the reported stretches, after any edit, misses no value, touches
@@ -19,78 +21,61 @@ pub proof fn reclassifying_is_enough(before: Bands, after: Bands, report: [Chang
   }
 }
 
-// Nobody could do a move better by hand. If `rival` is any legal way to put the boundary there,
-// then the move isn't refused, and each boundary ends up between where it was and where the rival
-// has it.
-pub fn move_is_gentlest(edit scale: Bands, i: Size, rival: [Band]) {
-  proved require i < scale.all.size and is_rearrangement(rival, scale)
-  claim succeeds
-  claim scale.all.size == rival.size and every j, was in old scale.all {
-    min(was.low, rival[j].low) <= scale.all[j].low <= max(was.low, rival[j].low)
-  }
+// Nobody could do better by hand. A *rival* is any layout of the bands, at their minimum widths or
+// more, that gives the limits that were asked for. It may break a lock or miss the range.
+// - If the rival is legal, the edit succeeds, and shifts no boundary further than the rival does.
+// - If the edit is refused, the rival has the very fault that the refusal names. So nobody is told
+//   of a lock that they could have left alone.
+
+pub fn no_move_is_better(edit scale: Bands, i: Size, rival: [Band]) {
+  proved require i < scale.all.size and is_rival(rival, scale.all)
+  claim if is_legal(rival, old scale) { succeeds }
+  claim if succeeds { is_as_gentle(old scale.all, scale.all, rival) }
+  claim if fails refusal { has_fault(rival, old scale, refusal) }
 
   spec before = scale.all
-  prove every j in 0..=i { rival[j].low + room_for(before[j..i]) <= rival[i].low } by {
-    leaves_room(before, rival, j, i)
-  }
-
-  prove every j in i..=before.size {
-    rival[i].low + room_for(before[i..j])
-      <= if j < before.size { rival[j].low } else { scale.high + 1 }
-  }
-
+  proof chain_is_ordered(before)
+  proof chain_is_ordered(rival)
+  proof needs_room(before[..i], rival[..i])
+  proof needs_room(before[i..], rival[i..])
   _ = scale.move_boundary(copy scale.all[i].name, rival[i].low)
-  prove every j in i..before.size { scale.all[j].low <= max(before[j].low, rival[j].low) } by {
-    pushes_up_least(before, scale.all, rival, i, j)
-  }
-
-  prove every j in 0..=i { scale.all[j].low >= min(before[j].low, rival[j].low) } by {
-    pushes_down_least(before, scale.all, rival, i, j)
-  }
+  proof pushes_down_least(before[..i], scale.all[..i], rival[..i])
+  proof pushes_up_least(before[i..], scale.all[i..], rival[i..])
 }
 
-// The same bands cover the same range, each is wide enough, and no locked boundary has moved.
-pub spec fn is_rearrangement(rival: [Band], scale: Bands) -> Bool {
-  rival.size == scale.all.size
-    and covers(rival, scale.low, scale.high)
-    and every i, was in scale.all {
-      rival[i].is_same_band(was) and (rival[i].low == was.low or not was.is_low_locked)
-    }
-}
-
-spec fn are_same_bands(before: [Band], rival: [Band]) -> Bool {
-  rival.size == before.size
-    and is_chain(before)
+// The same bands in the same order, each wide enough, with no gaps between them.
+pub spec fn is_rival(rival: [Band], bands: [Band]) -> Bool {
+  rival.size == bands.size
     and is_chain(rival)
-    and every i, was in before { rival[i].is_same_band(was) }
+    and every i, band in bands { rival[i].is_same_band(band) }
 }
 
-proof fn leaves_room(before: [Band], rival: [Band], from: Int, to: Int) {
-  require are_same_bands(before, rival) and 0 <= from <= to <= before.size
-  claim if from < to {
-    rival[from].low + room_for(before[from..to]) <= rival[to - 1].high + 1
+// It covers the range, and keeps every locked boundary.
+pub spec fn is_legal(rival: [Band], scale: Bands) -> Bool {
+  covers(rival, scale.low, scale.high) and every band in scale.all {
+    if band.is_low_locked { keeps_boundary(scale.all, rival, band.low) }
   }
-
-  if from < to { leaves_room(before, rival, from, to - 1) }
 }
 
-proof fn pushes_up_least(before: [Band], after: [Band], rival: [Band], i: Int, j: Int) {
-  require are_same_bands(before, rival)
-    and are_same_bands(before, after)
-    and 0 <= i <= j < before.size
-  require after[i].low == rival[i].low and is_pushed_up(before[i..], after[i..])
-  claim after[j].low <= max(before[j].low, rival[j].low)
-
-  if j > i { pushes_up_least(before, after, rival, i, j - 1) }
+// Each boundary ends up between where it was and where the rival has it.
+pub spec fn is_as_gentle(before: [Band], after: [Band], rival: [Band]) -> Bool {
+  after.size == before.size and rival.size == before.size and every i, was in before {
+    min(was.low, rival[i].low) <= after[i].low <= max(was.low, rival[i].low)
+  }
 }
 
-proof fn pushes_down_least(before: [Band], after: [Band], rival: [Band], i: Int, j: Int) {
-  require are_same_bands(before, rival)
-    and are_same_bands(before, after)
-    and 0 <= j <= i < before.size
-  require after[i].low == rival[i].low and is_pushed_down(before[..i], after[..i])
-  decreases i - j
-  claim after[j].low >= min(before[j].low, rival[j].low)
+pub spec fn has_fault(rival: [Band], scale: Bands, refusal: Refusal) -> Bool {
+  match refusal {
+    :locked(name) => any band in scale.all {
+      band.name == name and band.is_low_locked and not keeps_boundary(scale.all, rival, band.low)
+    }
+    :no_room => any band in rival { band.low < scale.low or band.high > scale.high }
+    :range_end => not covers(rival, scale.low, scale.high)
+    else => false
+  }
+}
 
-  if j < i { pushes_down_least(before, after, rival, i, j + 1) }
+// Some band still begins there, and no band has crossed it.
+pub spec fn keeps_boundary(before: [Band], after: [Band], boundary: Int) -> Bool {
+  (any band in after { band.low == boundary }) and none_cross(before, after, boundary)
 }

@@ -1,0 +1,55 @@
+// The lemmas for comparing an edit with a rival. Each is about the run of bands on one side.
+
+part of proved
+
+spec fn is_layout_of(layout: [Band], run: [Band]) -> Bool {
+  layout.size == run.size
+    and is_chain(layout)
+    and every i, band in run { layout[i].min_width == band.min_width }
+}
+
+// However the bands are laid out, they take up at least the sum of their minimum widths.
+proof fn needs_room(run: [Band], rival: [Band]) {
+  require is_layout_of(rival, run)
+  claim every i, band in rival {
+    rival[0].low + room_for(run[..i]) <= band.low
+      and band.low + room_for(run[i..]) <= rival[rival.size - 1].high + 1
+  }
+
+  prove every i, band in rival { rival[0].low + room_for(run[..i]) <= band.low } by {
+    leaves_room(run, rival, 0, i)
+  }
+
+  prove every i, band in rival {
+    band.low + room_for(run[i..]) <= rival[rival.size - 1].high + 1
+  } by {
+    leaves_room(run, rival, i, run.size)
+  }
+}
+
+proof fn leaves_room(run: [Band], rival: [Band], from: Int, to: Int) {
+  require is_layout_of(rival, run) and 0 <= from <= to <= run.size
+  claim if from < to {
+    rival[from].low + room_for(run[from..to]) <= rival[to - 1].high + 1
+  }
+
+  if from < to { leaves_room(run, rival, from, to - 1) }
+}
+
+proof fn pushes_up_least(run: [Band], after: [Band], rival: [Band]) {
+  require is_chain(run) and is_chain(after) and is_layout_of(rival, run)
+  require is_pushed_up(run, after) and (run.size == 0 or after[0].low == rival[0].low)
+  claim is_as_gentle(run, after, rival)
+
+  last = run.size - 1
+  if last > 0 { pushes_up_least(run[..last], after[..last], rival[..last]) }
+}
+
+proof fn pushes_down_least(run: [Band], after: [Band], rival: [Band]) {
+  require is_chain(run) and is_chain(after) and is_layout_of(rival, run)
+  require is_pushed_down(run, after)
+  require run.size == 0 or after[run.size - 1].high == rival[run.size - 1].high
+  claim is_as_gentle(run, after, rival)
+
+  if run.size > 1 { pushes_down_least(run[1..], after[1..], rival[1..]) }
+}
