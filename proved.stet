@@ -6,6 +6,7 @@ part proofs/rivals
 import ./band { Band, chain_is_ordered, covers, is_chain, none_cross }
 import ./bands { Bands, Change, Refusal, is_safe_edit }
 import ./pushing { is_pushed_down, is_pushed_up, room_for }
+import ./reasons { stops_above, stops_below }
 
 // Someone who reclassifies only the reported stretches, after any edit, misses no value, touches
 // none in vain, and puts each in the band that a lookup would find.
@@ -34,13 +35,36 @@ pub fn no_move_is_better(edit scale: Bands, i: Size, rival: [Band]) {
   claim if fails refusal { has_fault(rival, old scale, refusal) }
 
   spec before = scale.all
-  proof chain_is_ordered(before)
-  proof chain_is_ordered(rival)
-  proof needs_room(before[..i], rival[..i])
-  proof needs_room(before[i..], rival[i..])
-  _ = scale.move_boundary(copy scale.all[i].name, rival[i].low)
+  _ = scale.move_boundary(copy scale.all[i].name, rival[i].low) catch refusal {
+    proof fault_below(scale, rival, i, refusal)
+    proof fault_above(scale, rival, i, refusal)
+    prove has_fault(rival, scale, refusal)
+    proof fault_is_illegal(scale, rival, refusal)
+    fail refusal
+  }
+
   proof pushes_down_least(before[..i], scale.all[..i], rival[..i])
   proof pushes_up_least(before[i..], scale.all[i..], rival[i..])
+}
+
+pub fn no_resize_is_better(edit scale: Bands, i: Size, rival: [Band]) {
+  proved require i < scale.all.size and is_rival(rival, scale.all)
+  claim if is_legal(rival, old scale) { succeeds }
+  claim if succeeds { is_as_gentle(old scale.all, scale.all, rival) }
+  claim if fails refusal { has_fault(rival, old scale, refusal) }
+
+  spec before = scale.all
+  _ = scale.resize(copy scale.all[i].name, rival[i].low, rival[i].high) catch refusal {
+    proof fault_below(scale, rival, i, refusal)
+    proof fault_above(scale, rival, i + 1, refusal)
+    proof shift_loses_boundary(before, rival, i)
+    prove has_fault(rival, scale, refusal)
+    proof fault_is_illegal(scale, rival, refusal)
+    fail refusal
+  }
+
+  proof pushes_down_least(before[..i], scale.all[..i], rival[..i])
+  proof pushes_up_least(before[i + 1..], scale.all[i + 1..], rival[i + 1..])
 }
 
 // The same bands in the same order, each wide enough, with no gaps between them.

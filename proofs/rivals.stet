@@ -53,3 +53,43 @@ proof fn pushes_down_least(run: [Band], after: [Band], rival: [Band]) {
 
   if run.size > 1 { pushes_down_least(run[1..], after[1..], rival[1..]) }
 }
+
+// What stops the bands below the one at i is a fault of the rival's too.
+proof fn fault_below(scale: Bands, rival: [Band], i: Int, refusal: Refusal) {
+  require 0 <= i <= scale.all.size and i < rival.size and is_chain(rival)
+  require is_rival(rival[..i], scale.all[..i])
+  claim if stops_below(refusal, scale.all[..i], rival[i].low) { has_fault(rival, scale, refusal) }
+
+  needs_room(scale.all[..i], rival[..i])
+}
+
+// The same for the bands from the one at i up.
+proof fn fault_above(scale: Bands, rival: [Band], i: Int, refusal: Refusal) {
+  require 0 <= i <= scale.all.size and is_rival(rival, scale.all)
+  claim if i < rival.size and stops_above(refusal, scale.all[i..], rival[i].low) {
+    has_fault(rival, scale, refusal)
+  }
+
+  needs_room(scale.all[i..], rival[i..])
+  prove every j, was in scale.all {
+    if rival[j].low != was.low { not keeps_boundary(scale.all, rival, was.low) }
+  } by {
+    shift_loses_boundary(scale.all, rival, j)
+  }
+}
+
+// No other band can stand in for one that has left a boundary, since it would have to cross it.
+proof fn shift_loses_boundary(before: [Band], rival: [Band], i: Int) {
+  require is_chain(before) and is_rival(rival, before) and 0 <= i < before.size
+  claim if rival[i].low != before[i].low { not keeps_boundary(before, rival, before[i].low) }
+
+  chain_is_ordered(before)
+  chain_is_ordered(rival)
+}
+
+proof fn fault_is_illegal(scale: Bands, rival: [Band], refusal: Refusal) {
+  require is_chain(rival) and has_fault(rival, scale, refusal)
+  claim not is_legal(rival, scale)
+
+  chain_is_ordered(rival)
+}
