@@ -3,10 +3,10 @@
 
 part proofs/rivals
 
-import ./band { Band, chain_is_ordered, covers, is_chain, none_cross }
+import ./band { Band, chain_is_ordered, covers, is_chain, none_cross, with_lock_passed }
 import ./bands { Bands, Change, Refusal, is_safe_edit }
 import ./pushing { is_pushed_down, is_pushed_up, room_for }
-import ./reasons { stops_above, stops_below }
+import ./reasons { stops_above, stops_below, stops_insert }
 
 // Someone who reclassifies only the reported stretches, after any edit, misses no value, touches
 // none in vain, and puts each in the band that a lookup would find.
@@ -67,11 +67,56 @@ pub fn no_resize_is_better(edit scale: Bands, i: Size, rival: [Band]) {
   proof pushes_up_least(before[i + 1..], scale.all[i + 1..], rival[i + 1..])
 }
 
+// The rival's band at i is the new one. It's inserted above the band before it, or below the next.
+pub fn no_insert_is_better(edit scale: Bands, i: Size, rival: [Band], is_above: Bool) {
+  spec before = old scale.all
+  proved require is_rival_with_band(rival, scale.all, i) and scale.band_named(rival[i].name) is none
+  proved require if is_above { i > 0 } else { i < scale.all.size }
+  claim if is_legal(rival, old scale) { succeeds }
+  claim if succeeds {
+    is_as_gentle(before[..i], scale.all[..i], rival[..i])
+      and is_as_gentle(before[i..], scale.all[i + 1..], rival[i + 1..])
+  }
+
+  claim if fails refusal { has_fault(rival, old scale, refusal) }
+
+  _ = {
+    if is_above {
+      scale.insert_above(copy scale.all[i - 1].name, rival[i])
+    } else {
+      scale.insert_below(copy scale.all[i].name, rival[i])
+    }
+  } catch refusal {
+    prove stops_insert(refusal, scale, i, rival[i])
+    proof fault_below(scale, rival, i, refusal)
+    proof fault_above_new_band(scale, rival, i, refusal)
+    prove has_fault(rival, scale, refusal)
+    proof fault_is_illegal(scale, rival, refusal)
+    fail refusal
+  }
+
+  proof pushes_down_least(before[..i], scale.all[..i], rival[..i])
+  proof pushes_up_least(
+    with_lock_passed(rival[i], before[i..]).1,
+    scale.all[i + 1..],
+    rival[i + 1..],
+  )
+}
+
 // The same bands in the same order, each wide enough, with no gaps between them.
 pub spec fn is_rival(rival: [Band], bands: [Band]) -> Bool {
   rival.size == bands.size
     and is_chain(rival)
     and every i, band in bands { rival[i].is_same_band(band) }
+}
+
+// The same, with one more band at i.
+pub spec fn is_rival_with_band(rival: [Band], bands: [Band], i: Int) -> Bool {
+  0 <= i <= bands.size
+    and rival.size == bands.size + 1
+    and is_chain(rival)
+    and is_rival(rival[..i], bands[..i])
+    and is_rival(rival[i + 1..], bands[i..])
 }
 
 // It covers the range, and keeps every locked boundary.

@@ -87,6 +87,38 @@ proof fn shift_loses_boundary(before: [Band], rival: [Band], i: Int) {
   chain_is_ordered(rival)
 }
 
+// As fault_above, for the bands above a new one at i.
+proof fn fault_above_new_band(scale: Bands, rival: [Band], i: Int, refusal: Refusal) {
+  require is_rival_with_band(rival, scale.all, i)
+  claim if stops_above(refusal, with_lock_passed(rival[i], scale.all[i..]).1, rival[i].high + 1) {
+    has_fault(rival, scale, refusal)
+  }
+
+  upper = with_lock_passed(rival[i], scale.all[i..]).1
+  needs_room(upper, rival[i + 1..])
+  prove every j, was in upper {
+    if was.is_low_locked and rival[i + 1 + j].low != was.low {
+      not keeps_boundary(scale.all, rival, was.low)
+    }
+  } by {
+    only_new_band_stands_in(scale.all, rival, i, i + j)
+  }
+}
+
+// The band at j has left its boundary. Only a new band just below it can take its place there.
+proof fn only_new_band_stands_in(before: [Band], rival: [Band], i: Int, j: Int) {
+  require is_chain(before) and is_rival_with_band(rival, before, i) and i <= j < before.size
+  claim if rival[j + 1].low != before[j].low and keeps_boundary(before, rival, before[j].low) {
+    j == i and rival[i].low == before[j].low
+  }
+
+  chain_is_ordered(before)
+  chain_is_ordered(rival)
+  prove rival[j + 1].name == before[j].name
+  prove if j > i { rival[j].name == before[j - 1].name }
+  prove if i > 0 { rival[i - 1].name == before[i - 1].name }
+}
+
 proof fn fault_is_illegal(scale: Bands, rival: [Band], refusal: Refusal) {
   require is_chain(rival) and has_fault(rival, scale, refusal)
   claim not is_legal(rival, scale)
