@@ -66,6 +66,6 @@ For all bands and all arguments:
 - No edit shifts or removes a locked boundary, or takes a band across one.
 - The reported stretches are exactly the values whose band changed, in order and without overlaps, and each names the old band and the new one.
 - A refused edit changes nothing, and an edit is refused only if one of the reasons above applies. If there's any legal way to put a boundary where it's asked for, the move succeeds, and no other way would shift any boundary less.
-- No call panics. (That a `min_width` is at least 1 is checked at run time, in the caller.)
+- Every call ends, and none panics. (That a `min_width` is at least 1 is checked at run time, in the caller.)
 
 Which `Refusal` or `Flaw` is given is only tested. The tests also compare every kind of edit with a model that searches all possible layouts.

@@ -3,7 +3,10 @@
 
 pub module
 
+// A call that panics or hangs would satisfy every claim below. `stet prove` fails if either can
+// happen.
 must not panic
+must terminate
 
 import ./band as model {
   chain_is_ordered, covers, has_unique_names, is_chain, keeps_locks, with_lock_passed,

@@ -3,6 +3,8 @@
 
 part proofs/rivals
 
+must not panic
+
 import ./band { Band, chain_is_ordered, covers, is_chain, none_cross, with_lock_passed }
 import ./bands { Bands, Change, Refusal, is_safe_edit }
 import ./pushing { is_pushed_down, is_pushed_up, room_for }
