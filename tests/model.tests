@@ -1,6 +1,8 @@
 // Compares the package with a model that keeps a name for each of ten values. The model doesn't
 // push. It tries every possible layout, and picks the nearest one that breaks no rule.
 import bands { Band, Bands, Change }
+import ./calls { Call, apply }
+import ./counting { expect_refusal, reasons_to_refuse }
 
 const value_count = 10
 
@@ -168,20 +170,17 @@ fn NewBand.as_band(self, base: Int) -> Band {
   }
 }
 
-fn apply(edit scale: Bands, step: Edit, base: Int) -> List<Change> {
-  match step {
-    :move_boundary(name, to) => return scale.move_boundary(name.name, base + to)
-    :resize(name, low, high) => return scale.resize(name.name, base + low, base + high)
-    :split(name, at, new_name, width) =>
-      return scale.split(name.name, base + at, new_name.name, width)
-    :insert_below(name, band) => return scale.insert_below(name.name, band.as_band(base))
-    :insert_above(name, band) => return scale.insert_above(name.name, band.as_band(base))
-    :remove(name, into) => return scale.remove(name.name, into.name)
-    :lock(name) => scale.lock_boundary(name.name)
-    :unlock(name) => scale.unlock_boundary(name.name)
+fn Edit.as_call(self, base: Int) -> Call {
+  match self {
+    :move_boundary(name, to) => :move_boundary(name.name, base + to)
+    :resize(name, low, high) => :resize(name.name, base + low, base + high)
+    :split(name, at, new_name, width) => :split(name.name, base + at, new_name.name, width)
+    :insert_below(name, band) => :insert_below(name.name, band.as_band(base))
+    :insert_above(name, band) => :insert_above(name.name, band.as_band(base))
+    :remove(name, into) => :remove(name.name, into.name)
+    :lock(name) => :lock(name.name)
+    :unlock(name) => :unlock(name.name)
   }
-
-  []
 }
 
 fn check_edits(steps: [Edit], base: Int) {
@@ -193,11 +192,13 @@ fn check_edits(steps: [Edit], base: Int) {
 
   var scale = Bands.new(model.as_bands(base))
   for step in steps {
+    call = step.as_call(base)
     if model.after(step) is some(next) {
-      expect apply(edit scale, step, base) == model.changes_to(next, base)
+      expect reasons_to_refuse(scale.all, call) == []
+      expect apply(edit scale, call) == model.changes_to(next, base)
       model = next
     } else {
-      expect apply(edit scale, step, base) fails _
+      expect_refusal(edit scale, call)
     }
 
     expect scale.all == model.as_bands(base)

@@ -1,0 +1,129 @@
+// A model that adds up minimum widths, and so works for numbers of any size. It shares no code with
+// the package, and model.tests checks it against a search of all layouts.
+import bands { Band, Bands, Refusal }
+import ./calls { Call, apply }
+
+// Makes a call that has to be refused, for a reason that's true.
+pub fn expect_refusal(edit scale: Bands, call: Call) {
+  reasons = reasons_to_refuse(scale.all, call)
+  _ = apply(edit scale, call) catch refusal {
+    expect reasons.has(refusal)
+    return
+  }
+
+  panic("{call} wasn't refused")
+}
+
+// Returns every true reason, so the call has to succeed if there are none.
+pub fn reasons_to_refuse(all: [Band], call: Call) -> List<Refusal> {
+  var reasons = List<Refusal>()
+  if new_name_in(call) is some(name) and position(all, name) is not none {
+    reasons.push(:name_taken(name))
+  }
+
+  if call is :remove(_, into) and position(all, into) is none { reasons.push(:unknown_band(into)) }
+  i = position(all, name_in(call)) else return reasons + [Refusal.unknown_band(name_in(call))]
+  was = all[i]
+  if placing_for(all, i, call) is some(placing) { reasons.append(placing.obstacles(all)) }
+  match call {
+    :resize(name, low, _) if was.is_low_locked and low != was.low => reasons.push(:locked(name))
+    :split(name, at, new_name, min_width) => {
+      if i128(at) - was.low < was.min_width { reasons.push(:too_narrow(name)) }
+      if i128(was.high) + 1 - at < min_width { reasons.push(:too_narrow(new_name)) }
+    }
+    :remove(_, into) => if position(all, into) is some(j) {
+      above = all[max(i, j)]
+      if (i - j).abs() != 1 {
+        reasons.push(:not_a_neighbor(into))
+      } else if above.is_low_locked {
+        reasons.push(:locked(above.name))
+      }
+    }
+    else => {}
+  }
+
+  reasons
+}
+
+fn position(all: [Band], name: Str) -> Int? { all.find_where(band => band.name == name) }
+
+fn name_in(call: Call) -> Text {
+  match call {
+    :move_boundary(name, _) | :resize(name, _, _) | :split(name, _, _, _) => name
+    :insert_below(name, _) | :insert_above(name, _) | :remove(name, _) => name
+    :lock(name) | :unlock(name) => name
+  }
+}
+
+fn new_name_in(call: Call) -> Text? {
+  match call {
+    :split(_, _, name, _) => name
+    :insert_below(_, band) | :insert_above(_, band) => band.name
+    else => none
+  }
+}
+
+pub fn room_for(run: [Band]) -> i128 { run.sum(band => i128(band.min_width)) }
+
+// The lower bands have to end just below `low`, and the upper ones have to begin at `end`. The
+// values between those go to `middle`, which a move doesn't have.
+type Placing { lower: List<Band>, low: i128, middle: Band?, end: i128, upper: List<Band> }
+
+// The call names the band at i. Returns none if it's a call that pushes nothing.
+fn placing_for(all: [Band], i: Int, call: Call) -> Placing? {
+  match call {
+    :move_boundary(_, to) => Placing {
+      lower: all[..i],
+      low: to,
+      middle: none,
+      end: to,
+      upper: all[i..],
+    }
+    :resize(_, low, high) => around(all[..i], Band { ..all[i], low, high }, all[i + 1..])
+    :insert_below(_, band) => around(all[..i], band, all[i..])
+    :insert_above(_, band) => around(all[..i + 1], band, all[i + 1..])
+    else => none
+  }
+}
+
+fn around(lower: [Band], band: Band, upper: [Band]) -> Placing {
+  Placing { lower, low: band.low, middle: band, end: i128(band.high) + 1, upper }
+}
+
+fn Placing.obstacles(self, all: [Band]) -> List<Refusal> {
+  var found = List<Refusal>()
+  if @middle is some(band) and @end - @low < band.min_width { found.push(:too_narrow(band.name)) }
+
+  bottom = all[0].low
+  if @lower.is_empty() {
+    if @low != bottom { found.push(:range_end) }
+  } else if @low - bottom < room_for(@lower) {
+    found.push(:no_room)
+  }
+
+  top = i128(all[all.size - 1].high) + 1
+  if @upper.is_empty() {
+    if @end != top { found.push(:range_end) }
+  } else if top - @end < room_for(@upper) {
+    found.push(:no_room)
+  }
+
+  for j, band in @lower {
+    if band.is_low_locked and @low - band.low < room_for(@lower[j..]) {
+      found.push(:locked(band.name))
+    }
+  }
+
+  is_insert = @lower.size + @upper.size == all.size and @middle is not none
+  for j, band in @upper {
+    stays = if j == 0 {
+      band.low == @end or is_insert and band.low == @low
+    } else {
+      band.low - @end >= room_for(@upper[..j])
+    }
+
+    if band.is_low_locked and not stays { found.push(:locked(band.name)) }
+  }
+
+  found
+}
