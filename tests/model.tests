@@ -6,10 +6,23 @@ import ./counting { expect_refusal, reasons_to_refuse }
 
 const value_count = 10
 
+// Where the range begins: around zero, one short of each end of Int, and at each end.
+const bases: List<Int> = [
+  -4,
+  Int.min_value() + 1,
+  Int.max_value() - value_count,
+  Int.min_value(),
+  Int.max_value() - value_count + 1,
+]
+
 type Name = a | b | c | d | e
 type Value = Int where -1 <= it <= value_count  // This includes one past each end of the range.
 type MinWidth = Int where 1 <= it <= 3
 type NewBand { name: Name, low: Value, high: Value, min_width: MinWidth, is_low_locked: Bool }
+
+type Count = Int where 0 <= it < value_count
+type StartBand { width: Count, spare: Count, is_low_locked: Bool } where width >= 1
+type Start { bands: List<StartBand> } where 1 <= bands.size <= 5
 
 type Edit =
   | move_boundary(Name, Value)
@@ -160,39 +173,61 @@ fn Model.changes_to(self, next: Model, base: Int) -> List<Change> {
   changes
 }
 
-fn NewBand.as_band(self, base: Int) -> Band {
+fn NewBand.as_band(self, base: Int) -> Band? {
   Band {
     name: @name.name,
-    low: base + @low,
-    high: base + @high,
+    low: try base.checked_add(@low),
+    high: try base.checked_add(@high),
     min_width: @min_width,
     is_low_locked: @is_low_locked,
   }
 }
 
-fn Edit.as_call(self, base: Int) -> Call {
+// Returns none for a value past an end of Int, which no caller could pass.
+fn Edit.as_call(self, base: Int) -> Call? {
   match self {
-    :move_boundary(name, to) => :move_boundary(name.name, base + to)
-    :resize(name, low, high) => :resize(name.name, base + low, base + high)
-    :split(name, at, new_name, width) => :split(name.name, base + at, new_name.name, width)
-    :insert_below(name, band) => :insert_below(name.name, band.as_band(base))
-    :insert_above(name, band) => :insert_above(name.name, band.as_band(base))
+    :move_boundary(name, to) => :move_boundary(name.name, try base.checked_add(to))
+    :resize(name, low, high) =>
+      :resize(name.name, try base.checked_add(low), try base.checked_add(high))
+    :split(name, at, new_name, width) =>
+      :split(name.name, try base.checked_add(at), new_name.name, width)
+    :insert_below(name, band) => :insert_below(name.name, try band.as_band(base))
+    :insert_above(name, band) => :insert_above(name.name, try band.as_band(base))
     :remove(name, into) => :remove(name.name, into.name)
     :lock(name) => :lock(name.name)
     :unlock(name) => :unlock(name.name)
   }
 }
 
-fn check_edits(steps: [Edit], base: Int) {
-  var model = Model {
+fn four_bands() -> Model {
+  Model {
     owners: [:a, :a, :b, :b, :b, :c, :c, :c, :d, :d],
     min_widths: Map.of_pairs([(Name.a, 1), (Name.b, 2), (Name.c, 1), (Name.d, 1)]),
     locks: Set(),
   }
+}
 
+// Each band takes what it asks for while there are values left, and the last takes the rest.
+fn Start.as_model(self) -> Model {
+  var model = Model { owners: [], min_widths: Map(), locks: Set() }
+  for i, band in @bands {
+    left = value_count - model.owners.size
+    if left == 0 { break }
+    width = if i == @bands.size - 1 { left } else { min(band.width, left) }
+    name = Name.all[i]
+    if band.is_low_locked { model.locks.add(model.owners.size) }
+    model.min_widths[name] = max(1, width - band.spare)
+    model.owners.grow_by(width, name)
+  }
+
+  model
+}
+
+fn check_edits(start: Model, steps: [Edit], base: Int) {
+  var model = copy start
   var scale = Bands.new(model.as_bands(base))
   for step in steps {
-    call = step.as_call(base)
+    call = step.as_call(base) else continue
     if model.after(step) is some(next) {
       expect reasons_to_refuse(scale.all, call) == []
       expect apply(edit scale, call) == model.changes_to(next, base)
@@ -203,29 +238,50 @@ fn check_edits(steps: [Edit], base: Int) {
 
     expect scale.all == model.as_bands(base)
     for value in -1..=value_count {
-      expect scale.band_for(base + value)?.name == model.owners.get(value)?.name
+      shifted = base.checked_add(value) else continue
+      expect scale.band_for(shifted)?.name == model.owners.get(value)?.name
+    }
+  }
+}
+
+// Most generated edits are refused, so this makes sure of the ones that only just fit.
+fn check_every_edit(start: Model, name: Name, base: Int) {
+  for other in Name.all { check_edits(start, [:remove(name, other)], base) }
+  for low in -1..=value_count {
+    check_edits(start, [:move_boundary(name, low)], base)
+    check_edits(start, [:split(name, low, :e, 2)], base)
+    for high in -1..=value_count {
+      band = NewBand { name: :e, low, high, min_width: 1, is_low_locked: false }
+      check_edits(start, [:resize(name, low, high)], base)
+      check_edits(start, [:insert_below(name, band)], base)
+      check_edits(start, [:insert_above(name, band)], base)
     }
   }
 }
 
 test "any series of edits agrees with the model" (steps: List<Edit>) {
-  check_edits(steps, each(-4, Int.min_value() + 1, Int.max_value() - value_count))
+  check_edits(four_bands(), steps, each(bases))
 }
 
-// Most generated edits are refused, so this makes sure of the ones that only just fit.
+test "any series of edits agrees with the model, from any start" (start: Start, steps: List<Edit>) {
+  check_edits(start.as_model(), steps, each(bases))
+}
+
 test "every edit of four bands agrees with the model, wherever the lock is" {
   set_time_limit(120s)
-  name = each(Name.all)
+
   lock = Edit.lock(each(Name.all))  // No band is named e yet, so that one locks nothing.
-  for other in Name.all { check_edits([lock, :remove(name, other)], 0) }
-  for low in -1..=value_count {
-    check_edits([lock, :move_boundary(name, low)], 0)
-    check_edits([lock, :split(name, low, :e, 2)], 0)
-    for high in -1..=value_count {
-      band = NewBand { name: :e, low, high, min_width: 1, is_low_locked: false }
-      check_edits([lock, :resize(name, low, high)], 0)
-      check_edits([lock, :insert_below(name, band)], 0)
-      check_edits([lock, :insert_above(name, band)], 0)
-    }
-  }
+  check_edits(four_bands(), [lock], 0)
+  check_every_edit(four_bands().after(lock) else four_bands(), each(Name.all), 0)
+}
+
+test "every edit of a band agrees with the model, from any start" (
+  start: Start,
+  pick: u8,
+  base: u8,
+) {
+  set_time_limit(120s)
+  model = start.as_model()
+  order = order_of(model.owners)
+  check_every_edit(model, order[pick % order.size], bases[base % bases.size])
 }
