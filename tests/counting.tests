@@ -1,6 +1,6 @@
 // A model that adds up minimum widths, and so works for numbers of any size. It shares no code with
 // the package, and model.tests checks it against a search of all layouts.
-import bands { Band, Bands, Refusal }
+import bands { Band, Bands, Change, Refusal }
 import ./calls { Call, apply }
 
 // Makes a call that has to be refused, for a reason that's true.
@@ -43,6 +43,51 @@ pub fn reasons_to_refuse(all: [Band], call: Call) -> List<Refusal> {
   }
 
   reasons
+}
+
+// Returns the bands after a call that there's no reason to refuse.
+pub fn bands_after(all: [Band], call: Call) -> List<Band> {
+  i = position(all, name_in(call)) else panic("the call is refused")
+  var locks = Set.of(all.filter(band => band.is_low_locked).map(band => band.low))
+  var after = copy all
+  if placing_for(all, i, call) is some(placing) { after = placing.bands() }
+  match call {
+    :split(_, at, name, min_width) =>
+      after.insert(i + 1, Band { name, low: at, high: 0, min_width })
+    :insert_below(_, band) | :insert_above(_, band) => if band.is_low_locked { locks.add(band.low) }
+    :remove(_, into) => {
+      heir = position(all, into) else panic("the call is refused")
+      after[heir].low = min(all[heir].low, all[i].low)
+      after.remove(i)
+    }
+    :lock(_) => locks.add(all[i].low)
+    :unlock(_) => locks.retain(low => low != all[i].low)
+    :move_boundary(_, _) | :resize(_, _, _) => {}
+  }
+
+  // So far only the lows are right.
+  for j in 0..after.size {
+    after[j].high = if j + 1 < after.size { after[j + 1].low - 1 } else { all[all.size - 1].high }
+    after[j].is_low_locked = locks.has(after[j].low)
+  }
+
+  after
+}
+
+// Compares every old band with every new one.
+pub fn changes_from(before: [Band], after: [Band]) -> List<Change> {
+  var changes = List<Change>()
+  for was in before {
+    for now in after {
+      low = max(was.low, now.low)
+      high = min(was.high, now.high)
+      if was.name != now.name and low <= high {
+        changes.push(Change { low, high, from: was.name, to: now.name })
+      }
+    }
+  }
+
+  changes
 }
 
 fn position(all: [Band], name: Str) -> Int? { all.find_where(band => band.name == name) }
@@ -126,4 +171,20 @@ fn Placing.obstacles(self, all: [Band]) -> List<Refusal> {
   }
 
   found
+}
+
+// Gives each band its new low, and leaves the rest of it alone.
+fn Placing.bands(self) -> List<Band> {
+  var bands = List<Band>()
+  for j, band in @lower {
+    bands.push(Band { ..band, low: Int(min(i128(band.low), @low - room_for(@lower[j..]))) })
+  }
+
+  if @middle is some(band) { bands.push(band) }
+  for j, band in @upper {
+    low = if j == 0 { @end } else { max(i128(band.low), @end + room_for(@upper[..j])) }
+    bands.push(Band { ..band, low: Int(low) })
+  }
+
+  bands
 }

@@ -2,7 +2,7 @@
 // push. It tries every possible layout, and picks the nearest one that breaks no rule.
 import bands { Band, Bands, Change }
 import ./calls { Call, apply }
-import ./counting { expect_refusal, reasons_to_refuse }
+import ./counting { bands_after, expect_refusal, reasons_to_refuse }
 
 const value_count = 10
 
@@ -230,6 +230,7 @@ fn check_edits(start: Model, steps: [Edit], base: Int) {
     call = step.as_call(base) else continue
     if model.after(step) is some(next) {
       expect reasons_to_refuse(scale.all, call) == []
+      expect bands_after(scale.all, call) == next.as_bands(base)
       expect apply(edit scale, call) == model.changes_to(next, base)
       model = next
     } else {
