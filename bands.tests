@@ -254,3 +254,59 @@ test "a band needs a neighbor to take its values" {
   var single = Bands.new([band("all", 0, 9)])
   expect single.remove("all", into: "all") fails :not_a_neighbor("all")
 }
+
+test "a flaw names its band, however far into the list that is" {
+  sound: List<Band> = [band("a", lowest, 4), band("b", 5, 9)]
+  expect Bands.new(sound + [band("c", highest, highest)]) fails :gap_below("c")
+  expect Bands.new(sound + [band("c", lowest, highest)]) fails :overlap_below("c")
+  expect Bands.new(sound + [band("b", 10, 19)]) fails :repeated_name("b")
+  expect Bands.new(sound + [band("c", 10, highest, highest)]) fails :too_narrow("c")
+}
+
+test "a flaw, a refusal and a change each say what they mean" {
+  flaws: List<Flaw> = [
+    :no_bands,
+    :too_narrow("B"),
+    :repeated_name("B"),
+    :gap_below("B"),
+    :overlap_below("B"),
+  ]
+  expect flaws.map(flaw => "{flaw}") == [
+    "there has to be at least one band",
+    "B is narrower than its minimum width",
+    "more than one band is named B",
+    "there's a gap between B and the band before it",
+    "B begins before the band before it has ended",
+  ]
+
+  refusals: List<Refusal> = [
+    :unknown_band("B"),
+    :name_taken("B"),
+    :too_narrow("B"),
+    :not_a_neighbor("B"),
+    :locked("B"),
+    :no_room,
+    :range_end,
+  ]
+  expect refusals.map(refusal => "{refusal}") == [
+    "no band is named B",
+    "there's already a band named B",
+    "B would be narrower than its minimum width",
+    "B isn't next to the band that's being removed",
+    "the boundary below B is locked",
+    "the other bands wouldn't fit in the range at their minimum widths",
+    "the ends of the range can't move",
+  ]
+
+  expect "{change(72, 74, "C", "B")}" == "72 to 74: C -> B"
+}
+
+// No proof limits the time that a call takes. This runs out of time if an edit becomes quadratic,
+// or a lookup by value becomes linear.
+test "one move can push two hundred thousand bands" {
+  count = 200_000
+  var scale = Bands.new(List.filled_by(count, i => band("{i}", 2 * i, 2 * i + 1)))
+  expect scale.move_boundary(below: "1", to: count + 2) fails :no_room
+  expect scale.move_boundary(below: "1", to: count + 1).size == count + count / 2 - 2
+  for i in 1..count { expect scale.band_for(count + i)?.name == "{i}" }
+}
