@@ -40,7 +40,6 @@ pub fn no_move_is_better(edit scale: Bands, i: Size, rival: [Band]) {
   _ = scale.move_boundary(copy scale.all[i].name, rival[i].low) catch refusal {
     proof fault_below(scale, rival, i, refusal)
     proof fault_above(scale, rival, i, refusal)
-    prove has_fault(rival, scale, refusal)
     proof fault_is_illegal(scale, rival, refusal)
     fail refusal
   }
@@ -60,7 +59,6 @@ pub fn no_resize_is_better(edit scale: Bands, i: Size, rival: [Band]) {
     proof fault_below(scale, rival, i, refusal)
     proof fault_above(scale, rival, i + 1, refusal)
     proof shift_loses_boundary(before, rival, i)
-    prove has_fault(rival, scale, refusal)
     proof fault_is_illegal(scale, rival, refusal)
     fail refusal
   }
@@ -89,10 +87,8 @@ pub fn no_insert_is_better(edit scale: Bands, i: Size, rival: [Band], is_above: 
       scale.insert_below(copy scale.all[i].name, rival[i])
     }
   } catch refusal {
-    prove stops_insert(refusal, scale, i, rival[i])
     proof fault_below(scale, rival, i, refusal)
     proof fault_above_new_band(scale, rival, i, refusal)
-    prove has_fault(rival, scale, refusal)
     proof fault_is_illegal(scale, rival, refusal)
     fail refusal
   }

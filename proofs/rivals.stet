@@ -16,10 +16,6 @@ proof fn needs_room(run: [Band], rival: [Band]) {
       and band.low + room_for(run[i..]) <= rival[rival.size - 1].high + 1
   }
 
-  prove every i, band in rival { rival[0].low + room_for(run[..i]) <= band.low } by {
-    leaves_room(run, rival, 0, i)
-  }
-
   prove every i, band in rival {
     band.low + room_for(run[i..]) <= rival[rival.size - 1].high + 1
   } by {
@@ -60,6 +56,7 @@ proof fn fault_below(scale: Bands, rival: [Band], i: Int, refusal: Refusal) {
   require is_rival(rival[..i], scale.all[..i])
   claim if stops_below(refusal, scale.all[..i], rival[i].low) { has_fault(rival, scale, refusal) }
 
+  // The rival needs that much room as well, so it reaches past the same lock or end.
   needs_room(scale.all[..i], rival[..i])
 }
 
@@ -82,9 +79,6 @@ proof fn fault_above(scale: Bands, rival: [Band], i: Int, refusal: Refusal) {
 proof fn shift_loses_boundary(before: [Band], rival: [Band], i: Int) {
   require is_chain(before) and is_rival(rival, before) and 0 <= i < before.size
   claim if rival[i].low != before[i].low { not keeps_boundary(before, rival, before[i].low) }
-
-  chain_is_ordered(before)
-  chain_is_ordered(rival)
 }
 
 // As fault_above, for the bands above a new one at i.
@@ -111,12 +105,6 @@ proof fn only_new_band_stands_in(before: [Band], rival: [Band], i: Int, j: Int) 
   claim if rival[j + 1].low != before[j].low and keeps_boundary(before, rival, before[j].low) {
     j == i and rival[i].low == before[j].low
   }
-
-  chain_is_ordered(before)
-  chain_is_ordered(rival)
-  prove rival[j + 1].name == before[j].name
-  prove if j > i { rival[j].name == before[j - 1].name }
-  prove if i > 0 { rival[i - 1].name == before[i - 1].name }
 }
 
 proof fn fault_is_illegal(scale: Bands, rival: [Band], refusal: Refusal) {
