@@ -12,6 +12,7 @@
 4. No edit shifts a locked boundary.
 5. The stretches that an edit reports are exactly the values whose band changed.
 6. An edit that's refused changes nothing, and an edit that breaks no rule isn't refused.
+7. The reason that's given for refusing an edit or a list is true, and a lock that it names is in the way.
 
 ## Other rules that a user would notice
 - Names are compared exactly, so "a" and "A" are different bands, and a name may be empty.
@@ -21,4 +22,4 @@
 - An inserted band stays next to the band that was named, however far away its limits are. It never swallows or splits another band.
 - A band that takes a removed band's values keeps its own minimum width. The only band can't be removed.
 - A stretch has one old band and one new band, so two stretches may touch.
-- If an edit breaks several rules, the refusal names just one.
+- If an edit breaks several rules, the refusal names just one. So an edit may still be refused once the lock that it named is unlocked.

@@ -65,7 +65,20 @@ For all bands and all arguments:
 - An edit gives exactly the limits that were asked for. A move, resize or insert shifts another boundary only if a band would otherwise be too narrow, and only until that band has its minimum width. A split or a removal shifts no other boundary.
 - No edit shifts or removes a locked boundary, or takes a band across one.
 - The reported stretches are exactly the values whose band changed, in order and without overlaps, and each names the old band and the new one.
-- A refused edit changes nothing, and an edit is refused only if one of the reasons above applies. If there's any legal way to put a boundary where it's asked for, the move succeeds, and no other way would shift any boundary less.
-- Every call ends, and none panics. (That a `min_width` is at least 1 is checked at run time, in the caller.)
+- A refused edit changes nothing, and an edit is refused only if one of the reasons above applies.
+- The `Refusal` or `Flaw` that's given is true, and so is the name in it. If a move, resize or insert names a lock, then every layout that gives the limits asked for would shift that boundary.
+- If there's any legal way to give a boundary, a band or a new band the limits that are asked for, then the move, resize or insert succeeds, and no other way would shift any boundary less. A legal way keeps the bands in order and wide enough, covers the range, and keeps every lock.
+- Locking or unlocking changes that one lock, and nothing else.
+- Every call ends, and none panics.
 
-Which `Refusal` or `Flaw` is given is only tested. The tests also compare every kind of edit with a model that searches all possible layouts.
+`stet prove` checks all of these, and fails if one is lost. The proofs stop here:
+- If several reasons are true, they don't say which is given. So unlocking the boundary that's named may not be enough: there may be another lock behind it, or no room.
+- That a `min_width` is at least 1 is checked at run time, in the caller, which panics if it isn't.
+- They don't cover how long a call takes, or running out of memory.
+
+## What's tested
+The wording of the messages is only tested, and so is speed, by one move through 200,000 bands. The timings above were measured by hand.
+
+The tests also compare every kind of edit with two models, and accept only a refusal that's true:
+- One searches all possible layouts of ten values. It starts from any layout of up to five bands, around zero and at both ends of Int.
+- The other adds up minimum widths, and is checked against the first. It's used for ranges as wide as all of Int, and minimum widths up to the largest Int.
