@@ -66,7 +66,7 @@ For all bands and all arguments:
 - No edit shifts or removes a locked boundary, or takes a band across one.
 - The reported stretches are exactly the values whose band changed, in order and without overlaps, and each names the old band and the new one.
 - A refused edit changes nothing, and an edit is refused only if one of the reasons above applies.
-- The `Refusal` or `Flaw` that's given is true, and so is the name in it. If a move, resize or insert names a lock, then every layout that gives the limits asked for would shift that boundary.
+- The `Refusal` or `Flaw` that's given is true, and so is the name in it. If a move, resize or insert names a lock, then every layout that gives the limits asked for would shift that boundary, or take a band across it.
 - If there's any legal way to give a boundary, a band or a new band the limits that are asked for, then the move, resize or insert succeeds, and no other way would shift any boundary less. A legal way keeps the bands in order and wide enough, covers the range, and keeps every lock.
 - Locking or unlocking changes that one lock, and nothing else.
 - Every call ends, and none panics.

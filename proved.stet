@@ -8,7 +8,7 @@ must not panic
 import ./band { Band, chain_is_ordered, covers, is_chain, none_cross, with_lock_passed }
 import ./bands { Bands, Change, Refusal, is_safe_edit }
 import ./pushing { is_pushed_down, is_pushed_up, room_for }
-import ./reasons { stops_above, stops_below, stops_insert }
+import ./reasons { stops_above, stops_below }
 
 // Someone who reclassifies only the reported stretches, after any edit, misses no value, touches
 // none in vain, and puts each in the band that a lookup would find.
