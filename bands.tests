@@ -67,6 +67,14 @@ test "a split gives the upper part to a new band" {
   expect scale.band_named("A+")?.min_width == 2
 }
 
+// The claims hold whatever the defaults are.
+test "a band may hold just one value, and isn't locked, unless the caller says otherwise" {
+  var scale = Bands.new([Band { name: "a", low: 0, high: 1 }])
+  expect scale.split("a", 1, "b") == [change(1, 1, "a", "b")]
+  expect scale.all.map(band => band.min_width) == [1, 1]
+  expect locks(scale) == []
+}
+
 test "a split needs room for both parts, and a new name" {
   var scale = grades()
   expect scale.split("B", each(lowest, 79, 80, 84), "B+") fails :too_narrow("B")
