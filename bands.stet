@@ -143,7 +143,7 @@ pub fn Bands.split(
         == (old @all)[..i]
           + [
             Band { ..band, high: at - 1 },
-            Band { name: new_name, low: at, high: band.high, min_width },
+            Band { name: new_name, low: at, high: band.high, min_width, is_low_locked: false },
           ]
           + (old @all)[i + 1..]
     }

@@ -26,14 +26,16 @@ pub proof fn reclassifying_is_enough(before: Bands, after: Bands, report: [Chang
 
 // Nobody could do better by hand. A *rival* is any layout of the bands, at their minimum widths or
 // more, that gives the limits that were asked for. It may break a lock or miss the range.
-// - If the rival is legal, the edit succeeds, and shifts no boundary further than the rival does.
-// - If the edit is refused, the rival has the very fault that the refusal names. So nobody is told
-//   of a lock that they could have left alone.
+// - If the rival is legal, the edit succeeds, gives those limits too, and shifts no boundary
+//   further than the rival does.
+// - If the edit is refused, the rival has the very fault that the refusal names. So the edit can't
+//   be made while a named lock stands, though it may be impossible without that lock too.
 
 pub fn no_move_is_better(edit scale: Bands, i: Size, rival: [Band]) {
   proved require i < scale.all.size and is_rival(rival, scale.all)
   claim if is_legal(rival, old scale) { succeeds }
   claim if succeeds { is_as_gentle(old scale.all, scale.all, rival) }
+  claim if succeeds { scale.all[i].low == rival[i].low }
   claim if fails refusal { has_fault(rival, old scale, refusal) }
 
   spec before = scale.all
@@ -52,6 +54,7 @@ pub fn no_resize_is_better(edit scale: Bands, i: Size, rival: [Band]) {
   proved require i < scale.all.size and is_rival(rival, scale.all)
   claim if is_legal(rival, old scale) { succeeds }
   claim if succeeds { is_as_gentle(old scale.all, scale.all, rival) }
+  claim if succeeds { scale.all[i] == rival[i] }
   claim if fails refusal { has_fault(rival, old scale, refusal) }
 
   spec before = scale.all
@@ -76,6 +79,10 @@ pub fn no_insert_is_better(edit scale: Bands, i: Size, rival: [Band], is_above: 
   claim if succeeds {
     is_as_gentle(before[..i], scale.all[..i], rival[..i])
       and is_as_gentle(before[i..], scale.all[i + 1..], rival[i + 1..])
+  }
+
+  claim if succeeds {
+    scale.all[i].low == rival[i].low and scale.all[i].high == rival[i].high
   }
 
   claim if fails refusal { has_fault(rival, old scale, refusal) }
