@@ -56,6 +56,8 @@ A move, resize, insert, split or removal returns a list of `Change { low, high, 
 | `range_end` | The edit would move an end of the range. |
 | `not_a_neighbor(name)` | This band isn't next to the one that's being removed. |
 
+To save the bands as JSON, put `all` in a `data` record of your own. A `Change` has no JSON form, so copy its fields into one.
+
 `band_for` is a binary search. The other calls take time in proportion to the number of bands. With a million bands, a lookup by value took under a microsecond, and an edit 0.1 to 0.3 seconds.
 
 ## What's proved
@@ -67,7 +69,7 @@ For all bands and all arguments:
 - The reported stretches are exactly the values whose band changed, in order and without overlaps, and each names the old band and the new one.
 - A refused edit changes nothing, and an edit is refused only if one of the reasons above applies.
 - The `Refusal` or `Flaw` that's given is true, and so is the name in it. If a move, resize or insert names a lock, then every layout that gives the limits asked for would shift that boundary, or take a band across it.
-- If there's any legal way to give a boundary, a band or a new band the limits that are asked for, then the move, resize or insert succeeds, and no other way would shift any boundary less. A legal way keeps the bands in order and wide enough, covers the range, and keeps every lock.
+- If there's any legal way to give a boundary, a band or a new band the limits that are asked for, then the move, resize or insert succeeds, and no other way would shift any boundary less. A legal way keeps the bands in order and wide enough, covers the range, and keeps every lock. A new band also needs a name that's free, and has to be on the chosen side of the named band, next to it.
 - Locking or unlocking changes that one lock, and nothing else.
 - Every call ends, and none panics.
 
@@ -77,7 +79,7 @@ For all bands and all arguments:
 - They don't cover how long a call takes, or running out of memory.
 
 ## What's tested
-The wording of the messages is only tested, and so is speed, by one move through 200,000 bands. The timings above were measured by hand.
+The defaults and the wording of the messages are only tested, and so is speed, by one move through 200,000 bands. The timings above were measured by hand.
 
 The tests also compare every kind of edit with two models, and accept only a refusal that's true:
 - One searches all possible layouts of ten values. It starts from any layout of up to five bands, around zero and at both ends of Int.
