@@ -13,7 +13,8 @@ import ./band as model {
 }
 import ./changes { changes_between, is_exact_report }
 import ./pushing {
-  fit_above, fit_below, fits_above, fits_below, is_pushed_down, is_pushed_up, locks_stay,
+  check_locks, fit_above, fit_below, fits_above, fits_below, is_pushed_down, is_pushed_up,
+  locks_stay,
 }
 import ./reasons {
   is_flaw_of, is_unknown, stops_insert, stops_move, stops_placing, stops_removal, stops_resize,
@@ -50,7 +51,8 @@ Flaw is Shown {
   }
 }
 
-// Why an edit was refused. Each Text is the name of a band.
+// Why an edit was refused. Each Text is the name of a band. An edit is refused as `locked` only if
+// it would succeed with no locks. Otherwise it gets the refusal that it would get with none.
 pub type Refusal =
   | unknown_band(Text)
   | name_taken(Text)
@@ -186,6 +188,8 @@ pub fn Bands.move_boundary(edit self, below: Str, to: Int) -> List<Change> fails
   if i == 0 and to != @low { fail :range_end }
   lower = fit_below(@all[..i], to)
   upper = fit_above(@all[i..], to)
+  check_locks(@all[..i], lower)
+  check_locks(@all[i..], upper)
   proof chain_is_ordered(@all)
   proof chain_is_ordered(lower + upper)
   @replace_all(lower + upper)
@@ -212,8 +216,8 @@ pub fn Bands.resize(edit self, name: Str, low: Int, high: Int) -> List<Change> f
   }
 
   i = @position_of(name)
-  if @all[i].is_low_locked and low != @all[i].low { fail :locked(name) }
   edited = @place_between(@all[..i], Band { ..@all[i], low, high }, @all[i + 1..])
+  if @all[i].is_low_locked and low != @all[i].low { fail :locked(name) }
   proof chain_is_ordered(@all)
   proof chain_is_ordered(edited)
   @replace_all(edited)
@@ -357,7 +361,11 @@ fn Bands.place_between(self, lower: [Band], band: Band, upper: [Band]) -> List<B
   if band.width() < band.min_width { fail :too_narrow(band.name) }
   if lower.is_empty() and band.low != @low { fail :range_end }
   if upper.is_empty() and band.high != @high { fail :range_end }
-  fit_below(lower, band.low) + [band] + fit_above(upper, i128(band.high) + 1)
+  below = fit_below(lower, band.low)
+  above = fit_above(upper, i128(band.high) + 1)
+  check_locks(lower, below)
+  check_locks(upper, above)
+  below + [band] + above
 }
 
 // Each edit builds a new list and ends here, so one that's refused partway has changed nothing.

@@ -3,19 +3,51 @@
 import bands { Band, Bands, Change, Refusal }
 import ./calls { Call, apply }
 
-// Makes a call that has to be refused, for a reason that's true.
+// Makes a call that has to be refused, for a reason that's true. If that's a lock, unlocking has to
+// help. If it isn't, the locks mustn't have made any difference.
 pub fn expect_refusal(edit scale: Bands, call: Call) {
   reasons = reasons_to_refuse(scale.all, call)
   _ = apply(edit scale, call) catch refusal {
     expect reasons.has(refusal)
+    if refusal is :locked(name) {
+      expect name != scale.all[0].name
+      expect_unlocking_helps(scale, call)
+    } else {
+      expect refusal_of(Bands.new(without_locks(scale.all)), call) == refusal
+    }
+
     return
   }
 
   panic("{call} wasn't refused")
 }
 
-// Returns every true reason, so the call has to succeed if there are none.
+// Unlocks each boundary as it's named, which has to end in success.
+fn expect_unlocking_helps(take scale: Bands, call: Call) {
+  while refusal_of(scale, call) is some(refusal) {
+    :locked(name) = refusal else panic("a boundary was unlocked for nothing: {refusal}")
+    expect reasons_to_refuse(scale.all, call).has(refusal)
+    scale.unlock_boundary(name)
+  }
+}
+
+fn refusal_of(take scale: Bands, call: Call) -> Refusal? {
+  _ = apply(edit scale, call) catch refusal { return refusal }
+  none
+}
+
+// Returns every reason that may be given, so the call has to succeed if there are none. A lock may
+// be blamed only if nothing else is in the way.
 pub fn reasons_to_refuse(all: [Band], call: Call) -> List<Refusal> {
+  reasons = true_reasons(without_locks(all), call)
+  if reasons.is_empty() { true_reasons(all, call) } else { reasons }
+}
+
+fn without_locks(all: [Band]) -> List<Band> {
+  all.map(band => Band { ..band, is_low_locked: false })
+}
+
+fn true_reasons(all: [Band], call: Call) -> List<Refusal> {
   var reasons = List<Refusal>()
   if new_name_in(call) is some(name) and position(all, name) is not none {
     reasons.push(:name_taken(name))

@@ -1,0 +1,14 @@
+// A grade scale for tests to start from.
+import bands { Band, Bands }
+
+pub fn grades(locked: [Str]) -> Bands {
+  var scale = Bands.new([
+    Band { name: "F", low: 0, high: 59, min_width: 10 },
+    Band { name: "D", low: 60, high: 69 },
+    Band { name: "C", low: 70, high: 79 },
+    Band { name: "B", low: 80, high: 89 },
+    Band { name: "A", low: 90, high: 100 },
+  ])
+  for name in locked { scale.lock_boundary(below: name) }
+  scale
+}
