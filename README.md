@@ -51,10 +51,12 @@ A move, resize, insert, split or removal returns a list of `Change { low, high, 
 |-|-|
 | `unknown_band(name)`, `name_taken(name)` | No band has that name, or one already does. |
 | `too_narrow(name)` | The limits that were asked for don't give this band its minimum width. |
-| `locked(name)` | The boundary below this band is locked, and would be shifted or removed. |
+| `locked(name)` | The boundary below this band is locked, and would be shifted or removed. The edit would succeed with no locks. |
 | `no_room` | The pushed bands would run past an end of the range. |
 | `range_end` | The edit would move an end of the range. |
 | `not_a_neighbor(name)` | This band isn't next to the one that's being removed. |
+
+A lock is blamed only when unlocking would help. An edit that would be refused with every lock lifted gets the refusal that it would get then. If several locks are in the way, one is named at a time, and unlocking each as it's named ends in success.
 
 To save the bands as JSON, put `all` in a `data` record of your own. A `Change` has no JSON form, so copy its fields into one.
 
@@ -69,18 +71,19 @@ For all bands and all arguments:
 - The reported stretches are exactly the values whose band changed, in order and without overlaps, and each names the old band and the new one.
 - A refused edit changes nothing, and an edit is refused only if one of the reasons above applies.
 - The `Refusal` or `Flaw` that's given is true, and so is the name in it. If a move, resize or insert names a lock, then every layout that gives the limits asked for would shift that boundary, or take a band across it.
+- An edit is refused as `locked` only if it would succeed with every lock lifted. Otherwise it gets the very refusal that it would get then. The boundary that's named is locked, and is never the one below the lowest band.
 - If there's any legal way to give a boundary, a band or a new band the limits that are asked for, then the move, resize or insert succeeds, and no other way would shift any boundary less. A legal way keeps the bands in order and wide enough, covers the range, and keeps every lock. A new band also needs a name that's free, and has to be on the chosen side of the named band, next to it.
 - Locking or unlocking changes that one lock, and nothing else.
 - Every call ends, and none panics.
 
 `stet prove` checks all of these, and fails if one is lost. The proofs stop here:
-- If several reasons are true, they don't say which is given. So unlocking the boundary that's named may not be enough: there may be another lock behind it, or no room.
+- If several locks are in the way, or a list has several flaws, they don't say which is named.
 - That a `min_width` is at least 1 is checked at run time, in the caller, which panics if it isn't.
 - They don't cover how long a call takes, or running out of memory.
 
 ## What's tested
 The defaults and the wording of the messages are only tested, and so is speed, by one move through 200,000 bands. The timings above were measured by hand.
 
-The tests also compare every kind of edit with two models, and accept only a refusal that's true:
+The tests also compare every kind of edit with two models, and accept only a refusal that's true. If it names a lock, they unlock each boundary as it's named, until the edit succeeds. Any other refusal has to be the same with no locks. Of the two models:
 - One searches all possible layouts of ten values. It starts from any layout of up to five bands, around zero and at both ends of Int.
 - The other adds up minimum widths, and is checked against the first. It's used for ranges as wide as all of Int, and minimum widths up to the largest Int.

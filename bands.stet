@@ -399,7 +399,7 @@ spec fn is_placed(after: [Band], lower: [Band], band: Band, upper: [Band]) -> Bo
     and is_pushed_up(upper, after[lower.size + 1..])
 }
 
-spec fn Bands.can_insert(self, i: Int, band: Band) -> Bool {
+internal spec fn Bands.can_insert(self, i: Int, band: Band) -> Bool {
   if not (0 <= i <= @all.size) { return false }
   (added, upper) = with_lock_passed(band, @all[i..])
   @band_named(band.name) is none and @fits_between(@all[..i], added, upper)

@@ -1,14 +1,14 @@
 // This file is only here for its proofs. The claims on each edit restate its rule. These are about
 // the harm that a user would meet if a rule were wrong, and don't mention how bands are pushed.
 
-part proofs/rivals
+part proofs/blame, proofs/rivals
 
 must not panic
 
 import ./band { Band, chain_is_ordered, covers, is_chain, none_cross, with_lock_passed }
-import ./bands { Bands, Change, Refusal, is_safe_edit }
+import ./bands { Bands, Change, Refusal, Width, is_safe_edit }
 import ./pushing { is_pushed_down, is_pushed_up, room_for }
-import ./reasons { stops_above, stops_below }
+import ./reasons { stops_above, stops_below, stops_insert }
 
 // Someone who reclassifies only the reported stretches, after any edit, misses no value, touches
 // none in vain, and puts each in the band that a lookup would find.
@@ -29,7 +29,7 @@ pub proof fn reclassifying_is_enough(before: Bands, after: Bands, report: [Chang
 // - If the rival is legal, the edit succeeds, gives those limits too, and shifts no boundary
 //   further than the rival does.
 // - If the edit is refused, the rival has the very fault that the refusal names. So the edit can't
-//   be made while a named lock stands, though it may be impossible without that lock too.
+//   be made while a named lock stands. proofs/blame.stet shows that it can be made with no locks.
 
 pub fn no_move_is_better(edit scale: Bands, i: Size, rival: [Band]) {
   proved require i < scale.all.size and is_rival(rival, scale.all)

@@ -1,9 +1,10 @@
 // What has to be so for each Flaw and each Refusal to be true. Only claims use these definitions.
-// Where several reasons are true, they allow any of them.
+// An edit has to give the first reason that's true, in the order that's written here, where a lock
+// always comes last. If there are several locks in the way, or several flaws, any of them will do.
 
 import ./band as model { Band, with_lock_passed }
 import ./bands { Bands, Flaw, Refusal }
-import ./pushing { room_for }
+import ./pushing { has_room_above, has_room_below, room_for }
 
 pub spec fn is_flaw_of(flaw: Flaw, all: [Band]) -> Bool {
   match flaw {
@@ -27,24 +28,23 @@ pub spec fn stops_split(
   new_name: Str,
   min_width: Int,
 ) -> Bool {
-  match refusal {
-    :unknown_band(_) => is_unknown(refusal, all, name)
-    :name_taken(_) => is_taken(refusal, all, new_name)
-    :too_narrow(part) => any whole in all {
-      whole.name == name
-        and (part == name and at - whole.low < whole.min_width
-          or part == new_name and whole.high - at + 1 < min_width)
-    }
-    else => false
+  if not has_name(all, name) { return is_unknown(refusal, all, name) }
+  if has_name(all, new_name) { return is_taken(refusal, all, new_name) }
+  refusal is :too_narrow(part) and any whole in all {
+    whole.name == name
+      and if at - whole.low < whole.min_width {
+        part == name
+      } else {
+        part == new_name and whole.high - at + 1 < min_width
+      }
   }
 }
 
 pub spec fn stops_removal(refusal: Refusal, all: [Band], name: Str, into: Str) -> Bool {
+  if not has_name(all, name) { return is_unknown(refusal, all, name) }
+  if not has_name(all, into) { return is_unknown(refusal, all, into) }
   match refusal {
-    :unknown_band(_) => is_unknown(refusal, all, name) or is_unknown(refusal, all, into)
     :not_a_neighbor(heir) => heir == into
-      and has_name(all, name)
-      and has_name(all, into)
       and every i in 1..all.size { not is_between(all, i, name, into) }
     :locked(above) => any i in 1..all.size {
       all[i].name == above and all[i].is_low_locked and is_between(all, i, name, into)
@@ -55,28 +55,33 @@ pub spec fn stops_removal(refusal: Refusal, all: [Band], name: Str, into: Str) -
 
 pub spec fn stops_move(refusal: Refusal, all: [Band], below: Str, to: Int) -> Bool {
   is_unknown(refusal, all, below) or any i, band in all {
-    band.name == below and match refusal {
-      :range_end => i == 0 and to != band.low
-      else => stops_below(refusal, all[..i], to) or stops_above(refusal, all[i..], to)
-    }
+    band.name == below
+      and if i == 0 and to != band.low {
+        refusal is :range_end
+      } else {
+        stops_pushing(refusal, all[..i], to, to, all[i..])
+      }
   }
 }
 
 pub spec fn stops_resize(refusal: Refusal, scale: Bands, name: Str, low: Int, high: Int) -> Bool {
   all = scale.all
   is_unknown(refusal, all, name) or any i, was in all {
+    band = Band { ..was, low, high }
+    blames_own_lock =
+      refusal is :locked(above) and above == name and was.is_low_locked and low != was.low
     was.name == name
-      and ((refusal is :locked(above) and above == name and was.is_low_locked and low != was.low)
-        or stops_placing(refusal, scale, all[..i], Band { ..was, low, high }, all[i + 1..]))
+      and (blames_own_lock and could_place(scale, all[..i], band, all[i + 1..])
+        or stops_placing(refusal, scale, all[..i], band, all[i + 1..]))
   }
 }
 
 // The new band would have i bands below it.
 pub spec fn stops_insert(refusal: Refusal, scale: Bands, i: Int, band: Band) -> Bool {
   if not (0 <= i <= scale.all.size) { return false }
+  if has_name(scale.all, band.name) { return is_taken(refusal, scale.all, band.name) }
   (added, upper) = with_lock_passed(band, scale.all[i..])
-  is_taken(refusal, scale.all, band.name)
-    or stops_placing(refusal, scale, scale.all[..i], added, upper)
+  stops_placing(refusal, scale, scale.all[..i], added, upper)
 }
 
 pub spec fn stops_placing(
@@ -86,12 +91,27 @@ pub spec fn stops_placing(
   band: Band,
   upper: [Band],
 ) -> Bool {
-  match refusal {
-    :too_narrow(name) => name == band.name and is_too_narrow(band)
-    :range_end =>
-      lower.size == 0 and band.low != scale.low or upper.size == 0 and band.high != scale.high
-    else => stops_below(refusal, lower, band.low) or stops_above(refusal, upper, band.high + 1)
-  }
+  if is_too_narrow(band) { return refusal is :too_narrow(name) and name == band.name }
+  if moves_range_end(scale, lower, band, upper) { return refusal is :range_end }
+  stops_pushing(refusal, lower, band.low, band.high + 1, upper)
+}
+
+// Only a lock could keep the band from having its limits.
+spec fn could_place(scale: Bands, lower: [Band], band: Band, upper: [Band]) -> Bool {
+  not is_too_narrow(band)
+    and not moves_range_end(scale, lower, band, upper)
+    and has_room_below(lower, band.low)
+    and has_room_above(upper, band.high + 1)
+}
+
+spec fn moves_range_end(scale: Bands, lower: [Band], band: Band, upper: [Band]) -> Bool {
+  lower.size == 0 and band.low != scale.low or upper.size == 0 and band.high != scale.high
+}
+
+// The lower bands can't end just below `low`, or the upper ones can't begin at `end`.
+spec fn stops_pushing(refusal: Refusal, lower: [Band], low: Int, end: Int, upper: [Band]) -> Bool {
+  if not has_room_below(lower, low) or not has_room_above(upper, end) { return refusal is :no_room }
+  stops_below(refusal, lower, low) or stops_above(refusal, upper, end)
 }
 
 // The run can't begin at the boundary, because of this lock or the top of the range.
