@@ -58,7 +58,7 @@ A move, resize, insert, split or removal returns a list of `Change { low, high, 
 
 A lock is blamed only when unlocking would help. An edit that would be refused with every lock lifted gets the refusal that it would get then. If several locks are in the way, one is named at a time, and unlocking each as it's named ends in success.
 
-To save the bands as JSON, put `all` in a `data` record of your own. A `Change` has no JSON form, so copy its fields into one.
+A `Change`, a `Band` and a list of either can be written as JSON, and the members have the fields' names. After `import json`, `json.encode(report)` gives text such as `[{"low":75,"high":76,"from":"C","to":"X"}]`. Save a scale with `json.encode(grades.all)`, and restore it with `Bands.new(json.decode<List<Band>>(saved))`. Reading a band fails if its `min_width` is below 1, and a missing `min_width` or `is_low_locked` takes its default. Numbers are written exactly, but some other readers, such as JavaScript's, round those of over 15 digits.
 
 `band_for` is a binary search. The other calls take time in proportion to the number of bands. With a million bands, a lookup by value took under a microsecond, and an edit 0.1 to 0.3 seconds.
 
@@ -74,6 +74,7 @@ For all bands and all arguments:
 - An edit is refused as `locked` only if it would succeed with every lock lifted. Otherwise it gets the very refusal that it would get then. The boundary that's named is locked, and is never the one below the lowest band.
 - If there's any legal way to give a boundary, a band or a new band the limits that are asked for, then the move, resize or insert succeeds, and no other way would shift any boundary less. A legal way keeps the bands in order and wide enough, covers the range, and keeps every lock. A new band also needs a name that's free, and has to be on the chosen side of the named band, next to it.
 - Locking or unlocking changes that one lock, and nothing else.
+- A `Change`, a `Band` or a list of either that's written as JSON reads back equal.
 - Every call ends, and none panics.
 
 `stet prove` checks all of these, and fails if one is lost. The proofs stop here:
@@ -82,7 +83,7 @@ For all bands and all arguments:
 - They don't cover how long a call takes, or running out of memory.
 
 ## What's tested
-The defaults and the wording of the messages are only tested, and so is speed, by one move through 200,000 bands. The timings above were measured by hand.
+The defaults, the wording of the messages, the names in JSON and the rejection of a `min_width` below 1 in JSON are only tested. So is speed, by one move through 200,000 bands. The timings above were measured by hand.
 
 The tests also compare every kind of edit with two models, and accept only a refusal that's true. If it names a lock, they unlock each boundary as it's named, until the edit succeeds. Any other refusal has to be the same with no locks. Of the two models:
 - One searches all possible layouts of ten values. It starts from any layout of up to five bands, around zero and at both ends of Int.

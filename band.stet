@@ -1,9 +1,11 @@
 // One band, and what it means for a list of them to cover a range.
 
+import json { Json }
+
 pub type Width = Int where it >= 1
 
 // A band holds the values from low to high, including both.
-pub data Band {
+pub data Band is Json {
   name: Text,
   low: Int,
   high: Int,

@@ -1,10 +1,11 @@
 // Compares two covers of one range. Every edit's report is made here, from the bands before and
 // after it, so no edit has to work out its own.
 
+import json { Json }
 import ./band { Band, chain_is_ordered, covers }
 
 // The values from low to high, including both, were in the band named `from` and are now in `to`.
-pub data Change { low: Int, high: Int, from: Text, to: Text }
+pub data Change is Json { low: Int, high: Int, from: Text, to: Text }
 
 Change is Shown {
   fn text(self) -> Text { "{@low} to {@high}: {@from} -> {@to}" }

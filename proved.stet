@@ -5,6 +5,7 @@ part proofs/blame, proofs/rivals
 
 must not panic
 
+import json
 import ./band { Band, chain_is_ordered, covers, is_chain, none_cross, with_lock_passed }
 import ./bands { Bands, Change, Refusal, Width, is_safe_edit }
 import ./pushing { is_pushed_down, is_pushed_up, room_for }
@@ -22,6 +23,17 @@ pub proof fn reclassifying_is_enough(before: Bands, after: Bands, report: [Chang
       before.band_for(value)?.name == change.from and after.band_for(value)?.name == change.to
     }
   }
+}
+
+// Whoever reads a report or the bands from JSON gets just what was written.
+pub proof fn changes_read_back(change: Change, report: List<Change>) {
+  claim json.try_decode<Change>(json.encode(change)) == change
+  claim json.try_decode<List<Change>>(json.encode(report)) == report
+}
+
+pub proof fn bands_read_back(band: Band, all: List<Band>) {
+  claim json.try_decode<Band>(json.encode(band)) == band
+  claim json.try_decode<List<Band>>(json.encode(all)) == all
 }
 
 // Nobody could do better by hand. A *rival* is any layout of the bands, at their minimum widths or
