@@ -28,6 +28,8 @@ pub fn fit_above(run: [Band], boundary: i128) -> List<Band> fails Refusal {
     // The bands below i are done. Each was pushed no further than it had to be.
     invariant is_pushed_up(run[..i], fitted[..i])
     invariant is_packed_above(run[..i], fitted[..i], boundary)
+
+    // The next band begins where it did, unless those below it need more room.
     invariant low
       == if i == 0 { boundary } else { max(run[i - 1].high + 1, boundary + room_for(run[..i])) }
     invariant if i > 0 {
@@ -54,7 +56,6 @@ pub fn fit_below(run: [Band], boundary: Int) -> List<Band> fails Refusal {
 
   claim if succeeds and run.size > 0 { covers(result, run[0].low, boundary - 1) }
 
-  proof chain_is_ordered(run)
   var fitted = copy run, high = i128(boundary) - 1
   for i, band in reverse run {
     // The bands from i up are done. Each was pushed no further than it had to be.

@@ -49,7 +49,6 @@ pub fn insert_blames_fairly(
   claim result
 
   spec position = insert_position(scale.all, name, is_above)
-  prove position == insert_position(free.all, name, is_above)
   with_locks = insert_refusal(edit scale, name, band, is_above)
   without_locks = insert_refusal(edit free, name, band, is_above)
   proof insert_answers_agree(old scale, old free, position else 0, band, with_locks, without_locks)
@@ -67,7 +66,6 @@ pub fn split_blames_fairly(
   proved require is_without_locks(free.all, scale.all)
   claim result
 
-  proof locks_take_no_room(free.all, scale.all)
   with_locks = refusal_of(() => scale.split(name, at, new_name, min_width))
   is_fair(with_locks, refusal_of(() => free.split(name, at, new_name, min_width)), scale)
 }
@@ -76,7 +74,6 @@ pub fn removal_blames_fairly(edit scale: Bands, edit free: Bands, name: Str, int
   proved require is_without_locks(free.all, scale.all)
   claim result
 
-  proof locks_take_no_room(free.all, scale.all)
   with_locks = refusal_of(() => scale.remove(name, into))
   is_fair(with_locks, refusal_of(() => free.remove(name, into)), scale)
 }
@@ -95,9 +92,6 @@ proof fn locks_take_no_room(free: [Band], bands: [Band]) {
   require is_without_locks(free, bands)
   claim every i in 0..=bands.size {
     room_for(free[..i]) == room_for(bands[..i]) and room_for(free[i..]) == room_for(bands[i..])
-  } by {
-    needs_same_room(free[..i], bands[..i])
-    needs_same_room(free[i..], bands[i..])
   }
 }
 
