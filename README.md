@@ -44,6 +44,7 @@ Limits include both ends, and may be any Int. A boundary is named by the band ab
 | `split(name, at, new_name, min_width = 1)` | Gives the values from `at` up to a new band. It pushes nothing. |
 | `remove(name, into)` | Gives all of a band's values to the neighbor named `into`. |
 | `lock_boundary(below)`, `unlock_boundary(below)` | Locks or unlocks a boundary. |
+| `bands.compare(before, after)` | Returns a `Report` of how any two scales differ. |
 
 A move, resize, insert, split or removal returns a list of `Change { low, high, from, to }`, lowest first, where `from` and `to` are names. Or it fails with a `Refusal`, and changes nothing:
 

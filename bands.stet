@@ -20,9 +20,12 @@ import ./reasons {
   is_flaw_of, is_unknown, stops_insert, stops_move, stops_placing, stops_removal, stops_resize,
   stops_split,
 }
+import ./report as reports { report_between }
 
 pub type Band = model.Band
 pub type Change = changes.Change
+pub type Report = reports.Report
+pub type Stretch = reports.Stretch
 pub type Width = model.Width
 
 // The bands, lowest first, and the range that they cover. The range includes both of its ends.
@@ -119,6 +122,9 @@ pub fn Bands.band_named(self, name: Str) -> read Band? {
 
   try @all.first_where(band => band.name == name)
 }
+
+// Returns the values that are in a different band in `after`, or are in only one of the ranges.
+pub fn compare(before: Bands, after: Bands) -> Report { report_between(before.all, after.all) }
 
 // Cuts a band in two. The values from `at` up go to a new band, and the rest stay. Both parts have
 // to be wide enough as they are, since a split pushes nothing.

@@ -1,8 +1,8 @@
-// Compares two covers of one range. Every edit's report is made here, from the bands before and
-// after it, so no edit has to work out its own.
+// Compares two lists of bands, where their ranges overlap. Every edit's report is made here, from
+// the bands before and after it, so no edit has to work out its own.
 
 import json { Json }
-import ./band { Band, chain_is_ordered, covers }
+import ./band { Band, chain_is_ordered, is_chain }
 
 // The values from low to high, including both, were in the band named `from` and are now in `to`.
 pub data Change is Json { low: Int, high: Int, from: Text, to: Text }
@@ -12,19 +12,14 @@ Change is Shown {
 }
 
 pub fn changes_between(before: [Band], after: [Band]) -> List<Change> {
-  proved require before.size > 0 and covers(before, before[0].low, before[before.size - 1].high)
-  proved require covers(after, before[0].low, before[before.size - 1].high)
+  proved require is_chain(before) and is_chain(after)
   claim is_exact_report(result, before, after)
 
   proof chain_is_ordered(before)
   proof chain_is_ordered(after)
   var changes = List<Change>(), i = 0, j = 0
   while i < before.size and j < after.size {
-    invariant if i < before.size {
-      before[i].low <= after[j].high and after[j].low <= before[i].high
-    }
-
-    invariant if i < before.size {
+    invariant if i < before.size and j < after.size {
       every change in changes { change.high < max(before[i].low, after[j].low) }
     }
 
@@ -41,13 +36,10 @@ pub fn changes_between(before: [Band], after: [Band]) -> List<Change> {
 
     was = before[i]
     now = after[j]
-    if was.name != now.name {
-      changes.push(Change {
-        low: max(was.low, now.low),
-        high: min(was.high, now.high),
-        from: was.name,
-        to: now.name,
-      })
+    low = max(was.low, now.low)
+    high = min(was.high, now.high)
+    if low <= high and was.name != now.name {
+      changes.push(Change { low, high, from: was.name, to: now.name })
     }
 
     if was.high <= now.high { i += 1 }
