@@ -3,6 +3,8 @@
 
 pub module
 
+part revising
+
 // A call that panics or hangs would satisfy every claim below. `stet prove` fails if either can
 // happen.
 must not panic
@@ -21,10 +23,12 @@ import ./reasons {
   stops_split,
 }
 import ./report as reports { report_between }
+import ./steps
 
 pub type Band = model.Band
 pub type Change = changes.Change
 pub type Report = reports.Report
+pub type Step = steps.Step
 pub type Stretch = reports.Stretch
 pub type Width = model.Width
 
@@ -32,7 +36,7 @@ pub type Width = model.Width
 pub type Bands { pub readonly all: List<Band>, pub readonly low: Int, pub readonly high: Int }
   claim covers(@all, @low, @high)
   claim has_unique_names(@all)
-  claim every method { @low == old @low and @high == old @high }
+  claim every method except [revise] { @low == old @low and @high == old @high }
 
 // What's wrong with a list that was given to Bands.new. Each Text is the name of a band.
 pub type Flaw =

@@ -1,4 +1,4 @@
-// A grade scale for tests to start from.
+// Scales for tests to start from.
 import bands { Band, Bands }
 
 pub fn grades(locked: [Str]) -> Bands {
@@ -11,4 +11,14 @@ pub fn grades(locked: [Str]) -> Bands {
   ])
   for name in locked { scale.lock_boundary(below: name) }
   scale
+}
+
+// A rate card, by weight.
+pub fn rate_card() -> Bands {
+  Bands.new([
+    Band { name: "letter", low: 0, high: 99, min_width: 50 },
+    Band { name: "small", low: 100, high: 1999, min_width: 500, is_low_locked: true },
+    Band { name: "medium", low: 2000, high: 9999, min_width: 500 },
+    Band { name: "large", low: 10000, high: 19999, min_width: 500 },
+  ])
 }

@@ -1,0 +1,51 @@
+// A revision is a list of steps that's made whole or not at all. The steps are made on a copy of
+// the scale, which takes the original's place only once they've all succeeded.
+
+part of bands
+
+// Why a revision was refused. Steps are counted from 1.
+pub data RefusedStep { step: Int, refusal: Refusal }
+
+RefusedStep is Shown {
+  fn text(self) -> Text { "step {@step}: {@refusal}" }
+}
+
+// What a revision would do.
+pub data Preview { report: Report, scale: Bands }
+
+// Makes the steps in order, and reports how the scale after them differs from the one before.
+pub fn Bands.revise(edit self, revision: [Step]) -> Report fails RefusedStep {
+  Preview { report, scale } = @preview(revision)
+  self = scale
+  report
+}
+
+// Returns the report and the scale that `revise` would leave, or fails as it would.
+pub fn Bands.preview(self, revision: [Step]) -> Preview fails RefusedStep {
+  scale = @after_steps(revision)
+  Preview { report: compare(self, scale), scale }
+}
+
+fn Bands.after_steps(self, revision: [Step]) -> Bands fails RefusedStep {
+  var scale = copy self
+  for i, step in revision {
+    scale = scale.after(step) catch refusal { fail RefusedStep { step: i + 1, refusal } }
+  }
+
+  scale
+}
+
+fn Bands.after(take self, step: Step) -> Bands fails Refusal {
+  match step {
+    :move_boundary(below, to) => _ = @move_boundary(below, to)
+    :resize(name, low, high) => _ = @resize(name, low, high)
+    :insert_below(name, band) => _ = @insert_below(name, band)
+    :insert_above(name, band) => _ = @insert_above(name, band)
+    :split(name, at, new_name, min_width) => _ = @split(name, at, new_name, min_width)
+    :remove(name, into) => _ = @remove(name, into)
+    :lock_boundary(below) => @lock_boundary(below)
+    :unlock_boundary(below) => @unlock_boundary(below)
+  }
+
+  self
+}

@@ -1,0 +1,14 @@
+// The steps of a revision.
+
+import ./band { Band, Width }
+
+// Each of these is the call of the same name, as a value.
+pub type Step =
+  | move_boundary(below: Text, to: Int)
+  | resize(name: Text, low: Int, high: Int)
+  | insert_below(name: Text, band: Band)
+  | insert_above(name: Text, band: Band)
+  | split(name: Text, at: Int, new_name: Text, min_width: Width)
+  | remove(name: Text, into: Text)
+  | lock_boundary(below: Text)
+  | unlock_boundary(below: Text)
