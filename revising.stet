@@ -3,7 +3,8 @@
 
 part of bands
 
-// Why a revision was refused. Steps are counted from 1.
+// Why a revision was refused. Steps are counted from 1. A revision is refused as `locked` only if
+// all of it would succeed with locks ignored. Otherwise it gets the refusal that it would get then.
 pub data RefusedStep { step: Int, refusal: Refusal }
 
 RefusedStep is Shown {
@@ -22,13 +23,19 @@ pub fn Bands.revise(edit self, revision: [Step]) -> Report fails RefusedStep {
 
 // Returns the report and the scale that `revise` would leave, or fails as it would.
 pub fn Bands.preview(self, revision: [Step]) -> Preview fails RefusedStep {
-  scale = @after_steps(revision)
+  scale = @after_steps(revision, ignores_locks: false) catch refused {
+    // Unlocking wouldn't help if a later step is refused even so, and then that's the answer.
+    if refused.refusal is :locked(_) { _ = @after_steps(revision, ignores_locks: true) }
+    fail refused
+  }
+
   Preview { report: compare(self, scale), scale }
 }
 
-fn Bands.after_steps(self, revision: [Step]) -> Bands fails RefusedStep {
+fn Bands.after_steps(self, revision: [Step], ignores_locks: Bool) -> Bands fails RefusedStep {
   var scale = copy self
   for i, step in revision {
+    if ignores_locks { scale = scale.without_locks() }
     scale = scale.after(step) catch refusal { fail RefusedStep { step: i + 1, refusal } }
   }
 
@@ -47,5 +54,10 @@ fn Bands.after(take self, step: Step) -> Bands fails Refusal {
     :unlock_boundary(below) => @unlock_boundary(below)
   }
 
+  self
+}
+
+fn Bands.without_locks(take self) -> Bands {
+  for edit band in @all { band.is_low_locked = false }
   self
 }

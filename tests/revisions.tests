@@ -89,6 +89,41 @@ test "a revision can move a lock" {
   expect locks(scale) == [200]
 }
 
+test "a lock is blamed only if the later steps would succeed" {
+  first = Step.move_boundary(below: "small", to: 200)
+  expect_refused([first, :move_boundary(below: "large", to: 19600)], step: 2, :no_room)
+  expect_refused([first, :move_boundary(below: "large", to: 19500)], step: 1, :locked("small"))
+}
+
+test "the locks that a revision sets are ignored too, in finding what to blame" {
+  locking: List<Step> = [
+    each(
+      Step.lock_boundary(below: "large"),
+      Step.insert_below("large", Band { name: "x", low: 10000, high: 10099, is_low_locked: true }),
+    ),
+    :resize(name: "medium", low: 2000, high: 8999),
+  ]
+  locked = if locking[0] is :lock_boundary(_) { "large" } else { "x" }
+  expect_refused(locking, step: 2, :locked(locked))
+  expect_refused(locking + [Step.lock_boundary(below: "y")], step: 3, :unknown_band("y"))
+}
+
+test "of the steps that a lock stops, the first is named" {
+  var revision: List<Step> = [
+    :lock_boundary(below: "large"),
+    :move_boundary(below: "large", to: 11000),
+    :move_boundary(below: "small", to: 200),
+  ]
+  expect_refused(revision, step: 2, :locked("large"))
+  revision.insert(1, :unlock_boundary(below: "large"))
+  expect_refused(revision, step: 4, :locked("small"))
+  revision.insert(3, :unlock_boundary(below: "small"))
+  _ = revised(revision, [
+    "changed 100 to 199: small -> letter",
+    "changed 10000 to 10999: large -> medium",
+  ])
+}
+
 test "a resize still can't move an end" {
   expect_refused([:resize(name: "large", low: 10000, high: 24999)], step: 1, :range_end)
 }
