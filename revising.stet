@@ -52,9 +52,16 @@ fn Bands.after(take self, step: Step) -> Bands fails Refusal {
     :remove(name, into) => _ = @remove(name, into)
     :lock_boundary(below) => @lock_boundary(below)
     :unlock_boundary(below) => @unlock_boundary(below)
+    :rename(name, new_name) => @rename(name, new_name)
   }
 
   self
+}
+
+fn Bands.rename(edit self, name: Str, new_name: Str) fails Refusal {
+  i = @position_of(name)
+  if new_name != name { @check_name_is_free(new_name) }
+  @all[i].name = new_name
 }
 
 fn Bands.without_locks(take self) -> Bands {

@@ -2,7 +2,7 @@
 
 import ./band { Band, Width }
 
-// Each of these is the call of the same name, as a value.
+// The first eight are the calls of the same names, as values. The rest are only made in a revision.
 pub type Step =
   | move_boundary(below: Text, to: Int)
   | resize(name: Text, low: Int, high: Int)
@@ -12,3 +12,4 @@ pub type Step =
   | remove(name: Text, into: Text)
   | lock_boundary(below: Text)
   | unlock_boundary(below: Text)
+  | rename(name: Text, new_name: Text)

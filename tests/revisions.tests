@@ -124,6 +124,30 @@ test "of the steps that a lock stops, the first is named" {
   ])
 }
 
+test "a renamed band's values are reported, and it keeps its limits, minimum width and lock" {
+  rename = Step.rename(name: "small", new_name: "parcel")
+  expect revised([rename], ["changed 100 to 1999: small -> parcel"]).all[1]
+    == Band { name: "parcel", low: 100, high: 1999, min_width: 500, is_low_locked: true }
+  _ = revised(
+    [rename, :move_boundary(below: "medium", to: 2500)],
+    ["changed 100 to 1999: small -> parcel", "changed 2000 to 2499: medium -> parcel"],
+  )
+}
+
+test "a lock is named by its band's name at that step" {
+  expect_refused(
+    [:rename(name: "small", new_name: "parcel"), :move_boundary(below: "parcel", to: 200)],
+    step: 2,
+    :locked("parcel"),
+  )
+}
+
+test "a rename needs a band, and then a name that's free or is its own" {
+  expect_refused([:rename("x", each("large", "x", "y"))], step: 1, :unknown_band("x"))
+  expect_refused([:rename("small", "large")], step: 1, :name_taken("large"))
+  expect revised([:rename("small", "small")], []) == rate_card()
+}
+
 test "a resize still can't move an end" {
   expect_refused([:resize(name: "large", low: 10000, high: 24999)], step: 1, :range_end)
 }
