@@ -32,7 +32,8 @@ pub type Step = steps.Step
 pub type Stretch = reports.Stretch
 pub type Width = model.Width
 
-// The bands, lowest first, and the range that they cover. The range includes both of its ends.
+// The bands, lowest first, and the range that they cover. The range includes both of its ends, and
+// only a revision can move them.
 pub type Bands { pub readonly all: List<Band>, pub readonly low: Int, pub readonly high: Int }
   claim covers(@all, @low, @high)
   claim has_unique_names(@all)

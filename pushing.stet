@@ -46,8 +46,8 @@ pub fn fit_above(run: [Band], boundary: i128) -> List<Band> fails Refusal {
 }
 
 // Returns the run, made to end just below the boundary.
-pub fn fit_below(run: [Band], boundary: Int) -> List<Band> fails Refusal {
-  proved require is_chain(run)
+pub fn fit_below(run: [Band], boundary: i128) -> List<Band> fails Refusal {
+  proved require is_chain(run) and Int.min_value() <= boundary <= Int.max_value() + 1
   claim succeeds == has_room_below(run, boundary)
   claim if fails refusal { refusal is :no_room }
   claim if succeeds {
@@ -56,7 +56,7 @@ pub fn fit_below(run: [Band], boundary: Int) -> List<Band> fails Refusal {
 
   claim if succeeds and run.size > 0 { covers(result, run[0].low, boundary - 1) }
 
-  var fitted = copy run, high = i128(boundary) - 1
+  var fitted = copy run, high = boundary - 1
   for i, band in reverse run {
     // The bands from i up are done. Each was pushed no further than it had to be.
     invariant is_pushed_down(run[i..], fitted[i..])

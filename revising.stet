@@ -53,6 +53,8 @@ fn Bands.after(take self, step: Step) -> Bands fails Refusal {
     :lock_boundary(below) => @lock_boundary(below)
     :unlock_boundary(below) => @unlock_boundary(below)
     :rename(name, new_name) => @rename(name, new_name)
+    :move_top(to) => return @with_top(to)
+    :move_bottom(to) => return @with_bottom(to)
   }
 
   self
@@ -62,6 +64,20 @@ fn Bands.rename(edit self, name: Str, new_name: Str) fails Refusal {
   i = @position_of(name)
   if new_name != name { @check_name_is_free(new_name) }
   @all[i].name = new_name
+}
+
+// The highest band stretches to the new top, or the bands are pushed down to fit below it.
+fn Bands.with_top(self, high: Int) -> Bands fails Refusal {
+  all = fit_below(@all, i128(high) + 1)
+  check_locks(@all, all)
+  Bands { all, low: @low, high }
+}
+
+// The same for the bottom, which a lock below the lowest band holds.
+fn Bands.with_bottom(self, low: Int) -> Bands fails Refusal {
+  all = fit_above(@all, low)
+  check_locks(@all, all)
+  Bands { all, low, high: @high }
 }
 
 fn Bands.without_locks(take self) -> Bands {

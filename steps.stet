@@ -13,3 +13,5 @@ pub type Step =
   | lock_boundary(below: Text)
   | unlock_boundary(below: Text)
   | rename(name: Text, new_name: Text)
+  | move_top(to: Int)
+  | move_bottom(to: Int)

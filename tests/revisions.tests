@@ -1,6 +1,6 @@
 // Examples of revisions. Each starts afresh from the rate card, whose lock is below small.
-import bands { Band, Bands, RefusedStep, Refusal, Report, Step }
-import ./scales { rate_card }
+import bands { Band, Bands, RefusedStep, Refusal, Report, Step, compare }
+import ./scales { heavier_bracket, rate_card }
 
 // Makes a revision that has to succeed, just as its preview says. `reported` is its whole report.
 fn revised(revision: [Step], reported: [Str]) -> Bands {
@@ -146,6 +146,81 @@ test "a rename needs a band, and then a name that's free or is its own" {
   expect_refused([:rename("x", each("large", "x", "y"))], step: 1, :unknown_band("x"))
   expect_refused([:rename("small", "large")], step: 1, :name_taken("large"))
   expect revised([:rename("small", "small")], []) == rate_card()
+}
+
+test "a heavier bracket is added by moving the top and splitting" {
+  scale = revised(heavier_bracket, [
+    "changed 2000 to 2499: medium -> small",
+    "entered 20000 to 29999: freight",
+  ])
+  expect layout(scale)
+    == "letter 0-99, small 100-2499, medium 2500-9999, large 10000-19999, freight 20000-29999"
+  expect (scale.low, scale.high) == (0, 29999)
+  expect lines(compare(scale, rate_card()))
+    == ["changed 2000 to 2499: small -> medium", "left 20000 to 29999: freight"]
+}
+
+test "a refusal undoes a move of the top" {
+  expect_refused(heavier_bracket + [Step.move_boundary("large", 29900)], step: 4, :no_room)
+}
+
+test "an end that's moved back, or to where it is, leaves nothing to report" {
+  expect revised([:move_top(to: 29999), :move_top(to: 19999)], []) == rate_card()
+  expect revised([:move_top(to: 19999), :move_bottom(to: 0)], []) == rate_card()
+}
+
+test "moving the top inward pushes the bands down, as far as a lock allows" {
+  scale = revised(
+    [:move_top(to: 2999)],
+    [
+      "changed 2500 to 2999: medium -> large",
+      "left 3000 to 9999: medium",
+      "left 10000 to 19999: large",
+    ],
+  )
+  expect layout(scale) == "letter 0-99, small 100-1999, medium 2000-2499, large 2500-2999"
+  expect layout(rate_card().preview([:move_top(to: 1599)]).scale)
+    == "letter 0-99, small 100-599, medium 600-1099, large 1100-1599"
+  expect_refused([:move_top(to: each(1598, 1549))], step: 1, :locked("small"))
+  expect_refused([:move_top(to: each(1548, -1, Int.min_value()))], step: 1, :no_room)
+}
+
+test "the bottom moves either way" {
+  _ = revised([:move_bottom(to: 50)], ["left 0 to 49: letter"])
+  _ = revised([:move_bottom(to: -5)], ["entered -5 to -1: letter"])
+  expect_refused([:move_bottom(to: 51)], step: 1, :locked("small"))
+  expect_refused([:move_bottom(to: Int.max_value())], step: 1, :no_room)
+}
+
+test "a lock below the lowest band holds the bottom, either way" {
+  lock = Step.lock_boundary(below: "letter")
+  expect_refused([lock, :move_bottom(to: each(-5, 5))], step: 2, :locked("letter"))
+  expect locks(revised([lock, :move_bottom(to: 0)], [])) == [0, 100]
+}
+
+test "the range may move clear of where it was" {
+  scale = revised(
+    [:unlock_boundary(below: "small"), :move_top(to: 59999), :move_bottom(to: 50000)],
+    [
+      "entered 50000 to 50049: letter",
+      "entered 50050 to 50549: small",
+      "entered 50550 to 51049: medium",
+      "entered 51050 to 59999: large",
+      "left 0 to 99: letter",
+      "left 100 to 1999: small",
+      "left 2000 to 9999: medium",
+      "left 10000 to 19999: large",
+    ],
+  )
+  expect layout(scale)
+    == "letter 50000-50049, small 50050-50549, medium 50550-51049, large 51050-59999"
+}
+
+test "the range may grow to every Int" {
+  _ = revised(
+    [:move_top(to: Int.max_value()), :move_bottom(to: Int.min_value())],
+    ["entered -9223372036854775808 to -1: letter", "entered 20000 to 9223372036854775807: large"],
+  )
 }
 
 test "a resize still can't move an end" {

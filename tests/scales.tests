@@ -1,5 +1,5 @@
 // Scales for tests to start from.
-import bands { Band, Bands }
+import bands { Band, Bands, Step }
 
 pub fn grades(locked: [Str]) -> Bands {
   var scale = Bands.new([
@@ -22,3 +22,10 @@ pub fn rate_card() -> Bands {
     Band { name: "large", low: 10000, high: 19999, min_width: 500 },
   ])
 }
+
+// A revision of the rate card.
+pub const heavier_bracket: List<Step> = [
+  :move_top(to: 29999),
+  :split(name: "large", at: 20000, new_name: "freight", min_width: 1),
+  :move_boundary(below: "medium", to: 2500),
+]
