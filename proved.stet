@@ -7,7 +7,7 @@ must not panic
 
 import json
 import ./band { Band, chain_is_ordered, covers, is_chain, none_cross, with_lock_passed }
-import ./bands { Bands, Change, Refusal, Width, is_safe_edit }
+import ./bands { Bands, Change, Refusal, Report, Step, Width, is_safe_edit }
 import ./pushing { is_pushed_down, is_pushed_up, room_for }
 import ./reasons { stops_above, stops_below, stops_insert }
 
@@ -25,7 +25,7 @@ pub proof fn reclassifying_is_enough(before: Bands, after: Bands, report: [Chang
   }
 }
 
-// Whoever reads a report or the bands from JSON gets just what was written.
+// Whoever reads a report, the bands or a revision from JSON gets just what was written.
 pub proof fn changes_read_back(change: Change, report: List<Change>) {
   claim json.try_decode<Change>(json.encode(change)) == change
   claim json.try_decode<List<Change>>(json.encode(report)) == report
@@ -34,6 +34,11 @@ pub proof fn changes_read_back(change: Change, report: List<Change>) {
 pub proof fn bands_read_back(band: Band, all: List<Band>) {
   claim json.try_decode<Band>(json.encode(band)) == band
   claim json.try_decode<List<Band>>(json.encode(all)) == all
+}
+
+pub proof fn revisions_read_back(revision: List<Step>, report: Report) {
+  claim json.try_decode<List<Step>>(json.encode(revision)) == revision
+  claim json.try_decode<Report>(json.encode(report)) == report
 }
 
 // Nobody could do better by hand. A *rival* is any layout of the bands, at their minimum widths or
