@@ -43,7 +43,7 @@ pub fn reasons_to_refuse(all: [Band], call: Call) -> List<Refusal> {
   if reasons.is_empty() { true_reasons(all, call) } else { reasons }
 }
 
-fn without_locks(all: [Band]) -> List<Band> {
+pub fn without_locks(all: [Band]) -> List<Band> {
   all.map(band => Band { ..band, is_low_locked: false })
 }
 
@@ -122,7 +122,7 @@ pub fn changes_from(before: [Band], after: [Band]) -> List<Change> {
   changes
 }
 
-fn position(all: [Band], name: Str) -> Int? { all.find_where(band => band.name == name) }
+pub fn position(all: [Band], name: Str) -> Int? { all.find_where(band => band.name == name) }
 
 fn name_in(call: Call) -> Text {
   match call {

@@ -231,3 +231,21 @@ test "a refused step says which it was, and why" {
   expect "{RefusedStep { step: 2, refusal: :locked("small") }}"
     == "step 2: the boundary below small is locked"
 }
+
+// This runs out of time if a step or a comparison becomes quadratic.
+test "a revision can push two hundred thousand bands from each end" {
+  count = 200_000
+  var scale =
+    Bands.new(List.filled_by(count, i => Band { name: "{i}", low: 2 * i, high: 2 * i + 1 }))
+  scale.lock_boundary(below: "1")
+  revision: List<Step> = [
+    :rename(name: "0", new_name: "first"),
+    :move_top(to: count - 1),
+    :move_top(to: 3 * count - 1),
+    :move_bottom(to: 2 * count),
+  ]
+  expect scale.revise(revision) fails RefusedStep { step: 2, refusal: :locked("1") }
+  scale.unlock_boundary(below: "1")
+  report = scale.revise(revision)
+  expect (report.changed.size, report.entered.size, report.left.size) == (0, count, count)
+}

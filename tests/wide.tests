@@ -10,15 +10,19 @@ const highest = Int.max_value()
 
 type Eighth = Int where 0 <= it <= 8
 type Nudge = Int where -1 <= it <= 1
-type Pick = Int where 0 <= it <= 7  // This chooses a band or a boundary, of those that there are.
+
+// This chooses a band or a boundary, of those that there are.
+pub type Pick = Int where 0 <= it <= 7
 
 // An eighth of the way through Int is 2^61, so these include both of its ends, and zero.
 type Landmark { eighth: Eighth, nudge: Nudge }
 type Fit = one | half | all_but_one | all  // How much of a band's width is its minimum.
 type StartBand { low: Landmark, fit: Fit, is_low_locked: Bool }
-type Start { bands: List<StartBand>, is_whole_int: Bool, high: Landmark } where 1 <= bands.size <= 6
 
-type Spot =
+pub type Start { bands: List<StartBand>, is_whole_int: Bool, high: Landmark }
+  where 1 <= bands.size <= 6
+
+pub type Spot =
   | landmark(Landmark)
   | anywhere(Int)
   | packed_against(Pick, Nudge)  // The bands between here and this boundary are at their minimums.
@@ -26,7 +30,7 @@ type Spot =
 
 type NewBand { low: Spot, high: Spot, fit: Fit, extra: Nudge, is_low_locked: Bool }
 
-type Step =
+pub type Step =
   | move_boundary(Pick, Spot)
   | resize(Pick, Spot, Spot)
   | split(Pick, Spot, Fit, Nudge)
@@ -52,7 +56,7 @@ fn Fit.min_width(self, low: Int, high: Int, extra: Int = 0) -> Width {
   max(1, nearest_int(wanted + extra))
 }
 
-fn Start.as_bands(self) -> List<Band> {
+pub fn Start.as_bands(self) -> List<Band> {
   var starts = @bands.sorted_by(band => band.low.value())
   starts.dedup_by(band => band.low.value())
   top = if @is_whole_int {
@@ -95,8 +99,8 @@ fn Spot.boundary(self, all: [Band], i: Int) -> i128 {
   }
 }
 
-fn Spot.low(self, all: [Band], i: Int) -> Int { nearest_int(@boundary(all, i)) }
-fn Spot.high(self, all: [Band], i: Int) -> Int { nearest_int(@boundary(all, i + 1) - 1) }
+pub fn Spot.low(self, all: [Band], i: Int) -> Int { nearest_int(@boundary(all, i)) }
+pub fn Spot.high(self, all: [Band], i: Int) -> Int { nearest_int(@boundary(all, i + 1) - 1) }
 
 fn NewBand.as_band(self, all: [Band], i: Int, name: Str) -> Band {
   low = @low.low(all, i)
@@ -118,7 +122,7 @@ fn Step.pick(self) -> Pick {
   }
 }
 
-fn Step.as_call(self, all: [Band], new_name: Str) -> Call {
+pub fn Step.as_call(self, all: [Band], new_name: Str) -> Call {
   i = @pick() % all.size
   name = all[i].name
   match self {

@@ -1,0 +1,183 @@
+// Compares revisions with the counting model, which is given the new steps here. A revision of
+// blindly drawn steps would seldom get past its first, so each is drawn to suit the bands by then.
+import bands { Band, Bands, Refusal, Step, compare }
+import ./calls { Call }
+import ./counting {
+  bands_after, changes_from, position, reasons_to_refuse, room_for, without_locks,
+}
+import ./wide { Pick, Spot, Start }
+
+// Returns none for a step that only a revision can make.
+fn as_call(step: Step) -> Call? {
+  match step {
+    :move_boundary(below, to) => :move_boundary(below, to)
+    :resize(name, low, high) => :resize(name, low, high)
+    :insert_below(name, band) => :insert_below(name, band)
+    :insert_above(name, band) => :insert_above(name, band)
+    :split(name, at, new_name, min_width) => :split(name, at, new_name, min_width)
+    :remove(name, into) => :remove(name, into)
+    :lock_boundary(below) => :lock(below)
+    :unlock_boundary(below) => :unlock(below)
+    :rename(_, _) | :move_top(_) | :move_bottom(_) => none
+  }
+}
+
+fn as_step(call: Call) -> Step {
+  match call {
+    :move_boundary(below, to) => :move_boundary(below, to)
+    :resize(name, low, high) => :resize(name, low, high)
+    :insert_below(name, band) => :insert_below(name, band)
+    :insert_above(name, band) => :insert_above(name, band)
+    :split(name, at, new_name, min_width) => :split(name, at, new_name, min_width)
+    :remove(name, into) => :remove(name, into)
+    :lock(below) => :lock_boundary(below)
+    :unlock(below) => :unlock_boundary(below)
+  }
+}
+
+// Every reason that may be given for refusing this step by itself.
+fn reasons_against(all: [Band], step: Step) -> List<Refusal> {
+  if as_call(step) is some(call) { return reasons_to_refuse(all, call) }
+  match step {
+    :rename(name, _) if position(all, name) is none => return [:unknown_band(name)]
+    :rename(name, new_name) if new_name != name and position(all, new_name) is not none =>
+      return [:name_taken(new_name)]
+    :move_top(to) if i128(to) + 1 - all[0].low < room_for(all) => return [:no_room]
+    :move_bottom(to) if i128(all[all.size - 1].high) + 1 - to < room_for(all) => return [:no_room]
+    else => {}
+  }
+
+  var reasons = List<Refusal>()
+  for i, band in after_step(all, step) {
+    if band.is_low_locked and band.low != all[i].low { reasons.push(:locked(band.name)) }
+  }
+
+  reasons
+}
+
+fn after_step(all: [Band], step: Step) -> List<Band> {
+  if as_call(step) is some(call) { return bands_after(all, call) }
+  var after = copy all
+  for i, band in all {
+    match step {
+      :rename(name, new_name) if band.name == name => after[i].name = new_name
+      :move_top(to) => {
+        after[i].low = Int(min(i128(band.low), i128(to) + 1 - room_for(all[i..])))
+        after[i].high = to
+      }
+      :move_bottom(to) => after[i].low = if i == 0 {
+        to
+      } else {
+        Int(max(i128(band.low), to + room_for(all[..i])))
+      }
+      else => {}
+    }
+
+    if i > 0 { after[i - 1].high = after[i].low - 1 }
+  }
+
+  after
+}
+
+type Outcome = made(List<Band>) | stopped(step: Int, reasons: List<Refusal>)
+
+fn walk(start: [Band], revision: [Step], ignores_locks: Bool) -> Outcome {
+  var all = copy start
+  for i, step in revision {
+    if ignores_locks { all = without_locks(all) }
+    reasons = reasons_against(all, step)
+    if not reasons.is_empty() { return :stopped(i + 1, reasons) }
+    all = after_step(all, step)
+  }
+
+  :made(all)
+}
+
+fn expected_outcome(start: [Band], revision: [Step]) -> Outcome {
+  free = walk(start, revision, ignores_locks: true)
+  if free is :stopped(_, _) { free } else { walk(start, revision, ignores_locks: false) }
+}
+
+// Once a lock has been blamed, this unlocks each one that's named, which has to end in success.
+fn check_revision(start: Bands, take revision: List<Step>) {
+  var scale = copy start, has_unlocked = false
+  loop {
+    expected = expected_outcome(start.all, revision)
+    report = scale.revise(revision) catch refused {
+      expect expected is :stopped(step, reasons)
+        and step == refused.step
+        and reasons.has(refused.refusal)
+      expect scale == start
+      expect start.preview(revision) fails refused
+      :locked(name) = refused.refusal else {
+        expect not has_unlocked
+        return
+      }
+
+      revision.insert(refused.step - 1, :unlock_boundary(below: name))
+      has_unlocked = true
+      continue
+    }
+
+    expect expected == :made(scale.all)
+    expect scale == Bands.new(scale.all)
+    expect report == compare(start, scale) and report.changed == changes_from(start.all, scale.all)
+    preview = start.preview(revision)
+    expect preview.report == report and preview.scale == scale
+    return
+  }
+}
+
+type Drawn =
+  | call(wide.Step)
+  | another_call(wide.Step)  // This makes today's eight kinds of step likelier.
+  | rename(Pick, new_name: Pick)
+  | move_top(Spot)
+  | move_bottom(Spot)
+
+// A rename picks from the names that a start may have, so its name may be taken, or freed by then.
+fn Drawn.as_step(self, all: [Band], new_name: Str) -> Step {
+  match self {
+    :call(step) | :another_call(step) => as_step(step.as_call(all, new_name))
+    :rename(pick, name) => :rename(all[pick % all.size].name, "band {name}")
+    :move_top(spot) => :move_top(spot.high(all, all.size - 1))
+    :move_bottom(spot) => :move_bottom(spot.low(all, 0))
+  }
+}
+
+// Only a lock can stop the revision that this returns. `last` may be refused for any reason.
+fn revision_for(start: [Band], steps: [Drawn], last: Drawn?) -> List<Step> {
+  var all = without_locks(start), revision = List<Step>()
+  for number, drawn in steps {
+    step = drawn.as_step(all, "new {number}")
+    if not reasons_against(all, step).is_empty() { continue }
+    all = without_locks(after_step(all, step))
+    revision.push(step)
+  }
+
+  if last is some(drawn) { revision.push(drawn.as_step(all, "last")) }
+  revision
+}
+
+test "any revision agrees with the model" (start: Start, steps: List<Drawn>, last: Drawn?) {
+  scale = Bands.new(start.as_bands())
+  revision = revision_for(scale.all, steps, last)
+  check_revision(scale, revision)
+
+  // Out of order, the steps name bands that aren't there yet, and are refused partway.
+  check_revision(scale, revision.reversed())
+}
+
+test "every move of an end that only just fits, or only just doesn't, agrees with the model" (
+  start: Start,
+) {
+  scale = Bands.new(start.as_bands())
+  for pick in 0..=scale.all.size {
+    for nudge in -1..=1 {
+      spot = Spot.packed_against(pick, nudge)
+      for drawn in [Drawn.move_top(spot), Drawn.move_bottom(spot)] {
+        check_revision(scale, revision_for(scale.all, [], drawn))
+      }
+    }
+  }
+}
