@@ -22,7 +22,7 @@ import ./reasons {
   is_flaw_of, is_unknown, stops_insert, stops_move, stops_placing, stops_removal, stops_resize,
   stops_split,
 }
-import ./report as reports { report_between }
+import ./report as reports { is_exact_comparison, report_between }
 import ./steps
 
 pub type Band = model.Band
@@ -129,7 +129,11 @@ pub fn Bands.band_named(self, name: Str) -> read Band? {
 }
 
 // Returns the values that are in a different band in `after`, or are in only one of the ranges.
-pub fn compare(before: Bands, after: Bands) -> Report { report_between(before.all, after.all) }
+pub fn compare(before: Bands, after: Bands) -> Report {
+  claim is_exact_comparison(result, before.all, after.all)
+
+  report_between(before.all, after.all)
+}
 
 // Cuts a band in two. The values from `at` up go to a new band, and the rest stay. Both parts have
 // to be wide enough as they are, since a split pushes nothing.

@@ -1,13 +1,14 @@
 // This file is only here for its proofs. The claims on each edit restate its rule. These are about
 // the harm that a user would meet if a rule were wrong, and don't mention how bands are pushed.
 
-part proofs/blame, proofs/rivals
+part proofs/blame, proofs/reports, proofs/rivals
 
 must not panic
 
 import json
 import ./band { Band, chain_is_ordered, covers, is_chain, none_cross, with_lock_passed }
-import ./bands { Bands, Change, Refusal, Report, Step, Width, is_safe_edit }
+import ./bands { Bands, Change, Refusal, Report, Step, Stretch, Width, is_safe_edit }
+import ./report { is_exact_comparison }
 import ./pushing { is_pushed_down, is_pushed_up, room_for }
 import ./reasons { stops_above, stops_below, stops_insert }
 
