@@ -3,7 +3,7 @@
 
 pub module
 
-part revising
+part revising, step_rules
 
 // A call that panics or hangs would satisfy every claim below. `stet prove` fails if either can
 // happen.
@@ -19,8 +19,8 @@ import ./pushing {
   locks_stay,
 }
 import ./reasons {
-  is_flaw_of, is_unknown, stops_insert, stops_move, stops_placing, stops_removal, stops_resize,
-  stops_split,
+  has_name, is_between, is_flaw_of, is_unknown, stops_bottom, stops_insert, stops_move,
+  stops_placing, stops_removal, stops_rename, stops_resize, stops_split, stops_top,
 }
 import ./report as reports { is_exact_comparison, report_between }
 import ./steps

@@ -76,6 +76,19 @@ pub spec fn stops_resize(refusal: Refusal, scale: Bands, name: Str, low: Int, hi
   }
 }
 
+pub spec fn stops_rename(refusal: Refusal, all: [Band], name: Str, new_name: Str) -> Bool {
+  if not has_name(all, name) { return is_unknown(refusal, all, name) }
+  new_name != name and is_taken(refusal, all, new_name)
+}
+
+pub spec fn stops_top(refusal: Refusal, all: [Band], to: Int) -> Bool {
+  if has_room_below(all, to + 1) { stops_below(refusal, all, to + 1) } else { refusal is :no_room }
+}
+
+pub spec fn stops_bottom(refusal: Refusal, all: [Band], to: Int) -> Bool {
+  if has_room_above(all, to) { stops_above(refusal, all, to) } else { refusal is :no_room }
+}
+
 // The new band would have i bands below it.
 pub spec fn stops_insert(refusal: Refusal, scale: Bands, i: Int, band: Band) -> Bool {
   if not (0 <= i <= scale.all.size) { return false }
@@ -146,14 +159,14 @@ spec fn is_taken(refusal: Refusal, all: [Band], name: Str) -> Bool {
   refusal is :name_taken(taken) and taken == name and has_name(all, name)
 }
 
-spec fn has_name(all: [Band], name: Str) -> Bool {
+pub spec fn has_name(all: [Band], name: Str) -> Bool {
   any band in all { band.name == name }
 }
 
 spec fn is_too_narrow(band: Band) -> Bool { band.high - band.low + 1 < band.min_width }
 
 // The boundary below the band at i separates these two bands.
-spec fn is_between(all: [Band], i: Int, one: Str, other: Str) -> Bool {
+pub spec fn is_between(all: [Band], i: Int, one: Str, other: Str) -> Bool {
   0 < i < all.size
     and (all[i - 1].name == one and all[i].name == other
       or all[i - 1].name == other and all[i].name == one)

@@ -42,7 +42,13 @@ fn Bands.after_steps(self, revision: [Step], ignores_locks: Bool) -> Bands fails
   scale
 }
 
-fn Bands.after(take self, step: Step) -> Bands fails Refusal {
+internal fn Bands.after(take self, step: Step) -> Bands fails Refusal {
+  claim succeeds == (old self).allows(step)
+  claim if fails refusal { stops_step(refusal, old self, step) }
+  claim if succeeds { is_made(old @all, step, result.all) }
+  claim if succeeds { step is :move_top(_) or result.high == old @high }
+  claim if succeeds { step is :move_bottom(_) or result.low == old @low }
+
   match step {
     :move_boundary(below, to) => _ = @move_boundary(below, to)
     :resize(name, low, high) => _ = @resize(name, low, high)
@@ -61,6 +67,10 @@ fn Bands.after(take self, step: Step) -> Bands fails Refusal {
 }
 
 fn Bands.rename(edit self, name: Str, new_name: Str) fails Refusal {
+  claim succeeds == (old self).allows(:rename(name, new_name))
+  claim if fails refusal { stops_rename(refusal, old @all, name, new_name) }
+  claim if succeeds { is_renamed(old @all, @all, name, new_name) }
+
   i = @position_of(name)
   if new_name != name { @check_name_is_free(new_name) }
   @all[i].name = new_name
@@ -68,6 +78,13 @@ fn Bands.rename(edit self, name: Str, new_name: Str) fails Refusal {
 
 // The highest band stretches to the new top, or the bands are pushed down to fit below it.
 fn Bands.with_top(self, high: Int) -> Bands fails Refusal {
+  claim succeeds == fits_below(@all, high + 1)
+  claim if fails refusal { stops_top(refusal, @all, high) }
+  claim if succeeds { result.low == @low and result.high == high }
+  claim if succeeds {
+    is_pushed_down(@all, result.all) and locks_stay(@all, result.all)
+  }
+
   all = fit_below(@all, i128(high) + 1)
   check_locks(@all, all)
   Bands { all, low: @low, high }
@@ -75,6 +92,13 @@ fn Bands.with_top(self, high: Int) -> Bands fails Refusal {
 
 // The same for the bottom, which a lock below the lowest band holds.
 fn Bands.with_bottom(self, low: Int) -> Bands fails Refusal {
+  claim succeeds == fits_above(@all, low)
+  claim if fails refusal { stops_bottom(refusal, @all, low) }
+  claim if succeeds { result.low == low and result.high == @high }
+  claim if succeeds {
+    is_pushed_up(@all, result.all) and locks_stay(@all, result.all)
+  }
+
   all = fit_above(@all, low)
   check_locks(@all, all)
   Bands { all, low, high: @high }
