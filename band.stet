@@ -62,6 +62,11 @@ pub spec fn none_cross(before: [Band], after: [Band], boundary: Int) -> Bool {
   }
 }
 
+pub spec fn is_without_locks(free: [Band], bands: [Band]) -> Bool {
+  free.size == bands.size
+    and every i, band in bands { free[i] == Band { ..band, is_low_locked: false } }
+}
+
 // A band that's inserted where a locked one begins takes over its lock.
 pub spec fn with_lock_passed(band: Band, upper: [Band]) -> (Band, [Band]) {
   if upper.size == 0 or not is_locked_at(upper[..1], band.low) { return (band, upper) }

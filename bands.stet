@@ -11,7 +11,8 @@ must not panic
 must terminate
 
 import ./band as model {
-  chain_is_ordered, covers, has_unique_names, is_chain, keeps_locks, with_lock_passed,
+  chain_is_ordered, covers, has_unique_names, is_chain, is_without_locks, keeps_locks,
+  with_lock_passed,
 }
 import ./changes { changes_between, is_exact_report }
 import ./pushing {

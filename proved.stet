@@ -6,7 +6,9 @@ part proofs/blame, proofs/reports, proofs/rivals
 must not panic
 
 import json
-import ./band { Band, chain_is_ordered, covers, is_chain, none_cross, with_lock_passed }
+import ./band {
+  Band, chain_is_ordered, covers, is_chain, is_without_locks, none_cross, with_lock_passed,
+}
 import ./bands { Bands, Change, Refusal, Report, Step, Stretch, Width, is_safe_edit }
 import ./report { is_exact_comparison }
 import ./pushing { is_pushed_down, is_pushed_up, room_for }

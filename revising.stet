@@ -16,6 +16,14 @@ pub data Preview { report: Report, scale: Bands }
 
 // Makes the steps in order, and reports how the scale after them differs from the one before.
 pub fn Bands.revise(edit self, revision: [Step]) -> Report fails RefusedStep {
+  claim if fails refused {
+    (old self).preview(revision) fails refused and identical(self, old self)
+  }
+
+  claim if succeeds {
+    (old self).preview(revision) == Preview { report: result, scale: self }
+  }
+
   Preview { report, scale } = @preview(revision)
   self = scale
   report
@@ -23,6 +31,19 @@ pub fn Bands.revise(edit self, revision: [Step]) -> Report fails RefusedStep {
 
 // Returns the report and the scale that `revise` would leave, or fails as it would.
 pub fn Bands.preview(self, revision: [Step]) -> Preview fails RefusedStep {
+  spec with_locks = one_at_a_time(self, revision, ignores_locks: false)
+  spec ignoring_locks = one_at_a_time(self, revision, ignores_locks: true)
+  claim if succeeds { with_locks == :made(result.scale) }
+  claim if succeeds { is_exact_comparison(result.report, @all, result.scale.all) }
+  claim if fails refused {
+    answer = Outcome.refused(refused.step, refused.refusal)
+    if with_locks is :refused(_, :locked(_)) and ignoring_locks is not :made(_) {
+      ignoring_locks == answer
+    } else {
+      with_locks == answer
+    }
+  }
+
   scale = @after_steps(revision, ignores_locks: false) catch refused {
     // Unlocking wouldn't help if a later step is refused even so, and then that's the answer.
     if refused.refusal is :locked(_) { _ = @after_steps(revision, ignores_locks: true) }
@@ -33,8 +54,15 @@ pub fn Bands.preview(self, revision: [Step]) -> Preview fails RefusedStep {
 }
 
 fn Bands.after_steps(self, revision: [Step], ignores_locks: Bool) -> Bands fails RefusedStep {
+  spec outcome = one_at_a_time(self, revision, ignores_locks)
+  claim if succeeds { outcome == :made(result) }
+  claim if fails refused { outcome == :refused(refused.step, refused.refusal) }
+
   var scale = copy self
   for i, step in revision {
+    invariant one_at_a_time(self, revision[..i], ignores_locks) == :made(scale)
+
+    proof refusal_is_final(self, revision, i + 1, ignores_locks)
     if ignores_locks { scale = scale.without_locks() }
     scale = scale.after(step) catch refusal { fail RefusedStep { step: i + 1, refusal } }
   }
@@ -104,7 +132,9 @@ fn Bands.with_bottom(self, low: Int) -> Bands fails Refusal {
   Bands { all, low, high: @high }
 }
 
-fn Bands.without_locks(take self) -> Bands {
+internal fn Bands.without_locks(take self) -> Bands {
+  claim is_without_locks(result.all, old @all)
+
   for edit band in @all { band.is_low_locked = false }
   self
 }

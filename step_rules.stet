@@ -111,3 +111,34 @@ spec fn is_renamed(before: [Band], after: [Band], name: Str, new_name: Str) -> B
     after[i] == if was.name == name { Band { ..was, name: new_name } } else { was }
   }
 }
+
+// A proof knows nothing of a step that runs out of memory, so that has a case of its own.
+internal spec type Outcome = made(Bands) | refused(step: Int, refusal: Refusal) | unfinished
+
+// What comes of making the steps one at a time, up to the first that's refused.
+internal spec fn one_at_a_time(start: Bands, revision: [Step], ignores_locks: Bool) -> Outcome {
+  last = revision.last() else return :made(start)
+  so_far = one_at_a_time(start, revision[..revision.size - 1], ignores_locks)
+  :made(scale) = so_far else return so_far
+  if not ignores_locks { return outcome_of(scale, last, revision.size) }
+  if scale.without_locks() returns free { return outcome_of(free, last, revision.size) }
+  :unfinished
+}
+
+internal spec fn outcome_of(scale: Bands, step: Step, number: Int) -> Outcome {
+  if scale.after(step) returns next { return :made(next) }
+  if scale.after(step) fails refusal { return :refused(number, refusal) }
+  :unfinished
+}
+
+// The steps after a refused one make no difference.
+proof fn refusal_is_final(start: Bands, revision: [Step], count: Int, ignores_locks: Bool) {
+  require 0 <= count <= revision.size
+
+  spec so_far = one_at_a_time(start, revision[..count], ignores_locks)
+  claim if so_far is :refused(_, _) { one_at_a_time(start, revision, ignores_locks) == so_far }
+
+  if count < revision.size {
+    refusal_is_final(start, revision[..revision.size - 1], count, ignores_locks)
+  }
+}

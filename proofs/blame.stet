@@ -83,11 +83,6 @@ fn refusal_of(attempt: fn() -> List<Change> fails Refusal) -> Refusal? {
   none
 }
 
-pub spec fn is_without_locks(free: [Band], bands: [Band]) -> Bool {
-  free.size == bands.size
-    and every i, band in bands { free[i] == Band { ..band, is_low_locked: false } }
-}
-
 proof fn locks_take_no_room(free: [Band], bands: [Band]) {
   require is_without_locks(free, bands)
   claim every i in 0..=bands.size {
