@@ -1,7 +1,7 @@
 // This file is only here for its proofs. The claims on each edit restate its rule. These are about
 // the harm that a user would meet if a rule were wrong, and don't mention how bands are pushed.
 
-part proofs/blame, proofs/reports, proofs/rivals
+part proofs/blame, proofs/reports, proofs/revisions, proofs/rivals
 
 must not panic
 
@@ -9,7 +9,10 @@ import json
 import ./band {
   Band, chain_is_ordered, covers, is_chain, is_without_locks, none_cross, with_lock_passed,
 }
-import ./bands { Bands, Change, Refusal, Report, Step, Stretch, Width, is_safe_edit }
+import ./bands {
+  Bands, Change, Outcome, Refusal, Report, Step, Stretch, Width, is_made, is_safe_edit,
+  one_at_a_time, outcome_of, stops_step,
+}
 import ./report { is_exact_comparison }
 import ./pushing { is_pushed_down, is_pushed_up, room_for }
 import ./reasons { stops_above, stops_below, stops_insert }
@@ -126,6 +129,48 @@ pub fn no_insert_is_better(edit scale: Bands, i: Size, rival: [Band], is_above: 
     scale.all[i + 1..],
     rival[i + 1..],
   )
+}
+
+// The same for an end of the range. Here a rival covers the range that was asked for.
+
+pub proof fn no_move_of_the_top_is_better(scale: Bands, to: Int, rival: [Band]) {
+  require is_rival(rival, scale.all) and covers(rival, scale.low, to)
+  claim if scale.after(:move_top(to)) returns moved {
+    moved.low == scale.low and moved.high == to and is_as_gentle(scale.all, moved.all, rival)
+  }
+
+  claim if scale.after(:move_top(to)) fails refusal {
+    refusal is :locked(_) and has_fault(rival, scale, refusal)
+  }
+
+  needs_room(scale.all, rival)
+  prove every j, was in scale.all {
+    if rival[j].low != was.low { not keeps_boundary(scale.all, rival, was.low) }
+  } by {
+    shift_loses_boundary(scale.all, rival, j)
+  }
+
+  if scale.after(:move_top(to)) returns moved { pushes_down_least(scale.all, moved.all, rival) }
+}
+
+pub proof fn no_move_of_the_bottom_is_better(scale: Bands, to: Int, rival: [Band]) {
+  require is_rival(rival, scale.all) and covers(rival, to, scale.high)
+  claim if scale.after(:move_bottom(to)) returns moved {
+    moved.low == to and moved.high == scale.high and is_as_gentle(scale.all, moved.all, rival)
+  }
+
+  claim if scale.after(:move_bottom(to)) fails refusal {
+    refusal is :locked(_) and has_fault(rival, scale, refusal)
+  }
+
+  needs_room(scale.all, rival)
+  prove every j, was in scale.all {
+    if rival[j].low != was.low { not keeps_boundary(scale.all, rival, was.low) }
+  } by {
+    shift_loses_boundary(scale.all, rival, j)
+  }
+
+  if scale.after(:move_bottom(to)) returns moved { pushes_up_least(scale.all, moved.all, rival) }
 }
 
 // The same bands in the same order, each wide enough, with no gaps between them.
