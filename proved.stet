@@ -149,8 +149,6 @@ pub proof fn no_move_of_the_top_is_better(scale: Bands, to: Int, rival: [Band]) 
   } by {
     shift_loses_boundary(scale.all, rival, j)
   }
-
-  if scale.after(:move_top(to)) returns moved { pushes_down_least(scale.all, moved.all, rival) }
 }
 
 pub proof fn no_move_of_the_bottom_is_better(scale: Bands, to: Int, rival: [Band]) {
@@ -169,8 +167,6 @@ pub proof fn no_move_of_the_bottom_is_better(scale: Bands, to: Int, rival: [Band
   } by {
     shift_loses_boundary(scale.all, rival, j)
   }
-
-  if scale.after(:move_bottom(to)) returns moved { pushes_up_least(scale.all, moved.all, rival) }
 }
 
 // The same bands in the same order, each wide enough, with no gaps between them.

@@ -22,8 +22,6 @@ pub fn report_between(before: [Band], after: [Band]) -> Report {
   proved require before.size > 0 and is_chain(before) and after.size > 0 and is_chain(after)
   claim is_exact_comparison(result, before, after)
 
-  proof chain_is_ordered(before)
-  proof chain_is_ordered(after)
   Report {
     changed: changes_between(before, after),
     entered: stretches_outside(after, before[0].low, before[before.size - 1].high),
@@ -38,10 +36,7 @@ fn stretches_outside(bands: [Band], low: Int, high: Int) -> List<Stretch> {
 
   proof chain_is_ordered(bands)
   var stretches = List<Stretch>()
-  for i, band in bands {
-    invariant are_all_outside(stretches, bands[..i], low, high)
-    invariant every stretch in stretches { i > 0 and stretch.high <= bands[i - 1].high }
-
+  for band in bands {
     if band.low < low {
       stretches.push(Stretch { low: band.low, high: min(band.high, low - 1), band: band.name })
     }

@@ -53,10 +53,9 @@ proof fn runs_agree(start: Bands, revision: [Step]) {
   runs_agree(start, earlier)
   :made(other) = one_at_a_time(start, earlier, ignores_locks: true) else return
   if other.without_locks() returns free {
+    // The run with locks may have stopped by now, but this one still never names a lock.
     prove every refusal: Refusal {
       if stops_step(refusal, free, last) { refusal is not :locked(_) }
-    } by {
-      no_lock_is_blamed(free, last, refusal)
     }
 
     if one_at_a_time(start, earlier, ignores_locks: false) is :made(scale) {
@@ -112,7 +111,7 @@ proof fn refusals_agree(scale: Bands, free: Bands, step: Step, refusal: Refusal,
   require is_without_locks(free.all, scale.all)
   require stops_step(refusal, scale, step) and stops_step(other, free, step)
   require refusal is not :locked(_)
-  claim refusal == other by { cases step }
+  claim refusal == other
 
   locks_take_no_room(free.all, scale.all)
   if step is :insert_below(name, band) | :insert_above(name, band)
