@@ -1,5 +1,5 @@
 # bands
-An ordered set of named bands that always covers a range of whole numbers, with no gaps and no overlaps. It suits grade scales, size classes and shipping brackets. A boundary pushes its neighbors when it's moved, and each edit returns the stretches of values that changed bands, so you can reclassify only those.
+An ordered set of named bands that always covers a range of whole numbers, with no gaps and no overlaps. It suits grade scales, size classes and shipping brackets. A boundary pushes its neighbors when it's moved, and each edit returns the stretches of values that changed bands, so you can reclassify only those. Several edits can be made as one [revision](#revisions), which can also rename bands and move the ends of the range.
 
 Add it to a Stet project with `stet add PATH/TO/THIS/FOLDER local/bands`.
 
@@ -44,6 +44,7 @@ Limits include both ends, and may be any Int. A boundary is named by the band ab
 | `split(name, at, new_name, min_width = 1)` | Gives the values from `at` up to a new band. It pushes nothing. |
 | `remove(name, into)` | Gives all of a band's values to the neighbor named `into`. |
 | `lock_boundary(below)`, `unlock_boundary(below)` | Locks or unlocks a boundary. |
+| `revise(steps)`, `preview(steps)` | Makes a [revision](#revisions), or says what it would do. |
 | `bands.compare(before, after)` | Returns a `Report` of how any two scales differ. |
 
 A move, resize, insert, split or removal returns a list of `Change { low, high, from, to }`, lowest first, where `from` and `to` are names. Or it fails with a `Refusal`, and changes nothing:
@@ -54,18 +55,91 @@ A move, resize, insert, split or removal returns a list of `Change { low, high, 
 | `too_narrow(name)` | The limits that were asked for don't give this band its minimum width. |
 | `locked(name)` | The boundary below this band is locked, and would be shifted or removed. The edit would succeed with no locks. |
 | `no_room` | The pushed bands would run past an end of the range. |
-| `range_end` | The edit would move an end of the range. |
+| `range_end` | The edit would move an end of the range, which takes a `move_top` or `move_bottom` step in a revision. |
 | `not_a_neighbor(name)` | This band isn't next to the one that's being removed. |
 
 A lock is blamed only when unlocking would help. An edit that would be refused with every lock lifted gets the refusal that it would get then. If several locks are in the way, one is named at a time, and unlocking each as it's named ends in success.
 
 A `Change`, a `Band` and a list of either can be written as JSON, and the members have the fields' names. After `import json`, `json.encode(report)` gives text such as `[{"low":75,"high":76,"from":"C","to":"X"}]`. Save a scale with `json.encode(grades.all)`, and restore it with `Bands.new(json.decode<List<Band>>(saved))`. Reading a band fails if its `min_width` is below 1, and a missing `min_width` or `is_low_locked` takes its default. Numbers are written exactly, but some other readers, such as JavaScript's, round those of over 15 digits.
 
-`band_for` is a binary search. The other calls take time in proportion to the number of bands. With a million bands, a lookup by value took under a microsecond, and an edit 0.1 to 0.3 seconds.
+`band_for` is a binary search. The other calls, and each step of a revision, take time in proportion to the number of bands. With a million bands, a lookup by value took under a microsecond, and an edit, a comparison or a revision of one step up to 0.3 seconds. A revision that meets a lock is run a second time, with locks ignored.
+
+## Revisions
+A revision is a `List<Step>`. Its steps are made in order, each by its own rules, on the scale that the steps before it left. If any is refused, nothing changes.
+
+```stet
+import json
+import local/bands { Band, Bands, Step }
+
+fn main() {
+  var rates = Bands.new([
+    Band { name: "letter", low: 0, high: 99, min_width: 50 },
+    Band { name: "small", low: 100, high: 1999, min_width: 500, is_low_locked: true },
+    Band { name: "medium", low: 2000, high: 9999, min_width: 500 },
+    Band { name: "large", low: 10000, high: 19999, min_width: 500 },
+  ])
+
+  revision: List<Step> = [
+    :move_top(to: 29999),
+    :split(name: "large", at: 20000, new_name: "freight", min_width: 1),
+    :move_boundary(below: "medium", to: 2500),
+  ]
+
+  // Look at it now, and save it once it's approved.
+  preview = rates.preview(revision)
+  Console.print("up to {preview.scale.high}, from {rates.high}")
+  // up to 29999, from 19999
+  approved = json.encode(revision)
+
+  // Apply it later.
+  report = rates.revise(json.decode_strict<List<Step>>(approved))
+  for change in report.changed { Console.print("changed {change}") }
+  for stretch in report.entered { Console.print("entered {stretch}") }
+  for stretch in report.left { Console.print("left {stretch}") }
+  // changed 2000 to 2499: medium -> small
+  // entered 20000 to 29999: freight
+
+  _ = rates.revise([
+    :rename(name: "small", new_name: "parcel"),
+    :move_boundary(below: "parcel", to: 200),
+  ]) catch refused { Console.print("{refused}") }
+  // step 2: the boundary below parcel is locked
+}
+```
+
+| Step | In JSON |
+|-|-|
+| `:move_boundary(below: "medium", to: 2500)` | `{"step":"move_boundary","below":"medium","to":2500}` |
+| `:resize(name: "medium", low: 2500, high: 8999)` | `{"step":"resize","name":"medium","low":2500,"high":8999}` |
+| `:insert_below(name: "large", band: Band { name: "bulky", low: 9000, high: 9999 })` | `{"step":"insert_below","name":"large","band":{"name":"bulky","low":9000,"high":9999}}` |
+| `:insert_above(name: "medium", band: Band { name: "bulky", low: 9000, high: 9999 })` | `{"step":"insert_above","name":"medium","band":{"name":"bulky","low":9000,"high":9999}}` |
+| `:split(name: "large", at: 15000, new_name: "heavy", min_width: 500)` | `{"step":"split","name":"large","at":15000,"new_name":"heavy","min_width":500}` |
+| `:remove(name: "medium", into: "small")` | `{"step":"remove","name":"medium","into":"small"}` |
+| `:lock_boundary(below: "large")` | `{"step":"lock_boundary","below":"large"}` |
+| `:unlock_boundary(below: "small")` | `{"step":"unlock_boundary","below":"small"}` |
+| `:rename(name: "small", new_name: "parcel")` | `{"step":"rename","name":"small","new_name":"parcel"}` |
+| `:move_top(to: 29999)` | `{"step":"move_top","to":29999}` |
+| `:move_bottom(to: 50)` | `{"step":"move_bottom","to":50}` |
+
+In JSON, a revision is an array of these, and a `min_width` that's left out is 1. Reading fails on an unknown kind of step, or a `min_width` below 1. Read steps that were written by hand with `json.decode_strict`, since `json.decode` skips a member whose name is misspelled.
+
+The first eight steps are the calls of the same names. The others are only made in a revision:
+- `rename` keeps the band's limits, minimum width and lock. It's refused as `unknown_band`, or else `name_taken`. Giving a band its own name succeeds.
+- `move_top` and `move_bottom` move one end of the range to a value, which the range then includes. Outward, the end band stretches. Inward, the bands shrink to their minimum widths, nearest first, and are pushed along. None is dropped, so it's `no_room` if they don't fit. Locks hold as ever, and one below the lowest band holds the bottom, either way.
+
+`revise` returns a `Report`, and `preview` returns a `Preview { report, scale }`. A report compares the scale before with the scale after, whatever happened between, just as `bands.compare` does. It can be written as JSON too. Each of its lists is lowest first, and each stretch is as long as it can be:
+
+| List | The values that are |
+|-|-|
+| `changed`, of `Change { low, high, from, to }` | In both ranges, in bands with different names. Only names count, so a renamed band's values are here. |
+| `entered`, of `Stretch { low, high, band }` | Only in the new range. `band` is the new band's name. |
+| `left`, of `Stretch { low, high, band }` | Only in the old range. `band` is the old band's name. |
+
+Both calls fail with a `RefusedStep { step, refusal }`, where `step` counts from 1. A lock is blamed only when unlocking would help the whole revision. One that would be refused with all locks ignored, even those that its own steps set, gets the step and the refusal that it would get then. Otherwise it gets the first step that a lock stops, with the band's name as it is at that step. Putting an `unlock_boundary` just before each such step, as it's named, ends in success.
 
 ## What's proved
-For all bands and all arguments:
-- Every value in the range belongs to exactly one band, and the range never changes. No two bands share a name, and none is narrower than its minimum width.
+For all bands and all arguments, where an edit is a single call and not a revision:
+- Every value in the range belongs to exactly one band, and only a revision changes the range. No two bands share a name, and none is narrower than its minimum width.
 - Both lookups find the right band, and find none only if there isn't one.
 - An edit gives exactly the limits that were asked for. A move, resize or insert shifts another boundary only if a band would otherwise be too narrow, and only until that band has its minimum width. A split or a removal shifts no other boundary.
 - No edit shifts or removes a locked boundary, or takes a band across one.
@@ -75,7 +149,12 @@ For all bands and all arguments:
 - An edit is refused as `locked` only if it would succeed with every lock lifted. Otherwise it gets the very refusal that it would get then. The boundary that's named is locked, and is never the one below the lowest band.
 - If there's any legal way to give a boundary, a band or a new band the limits that are asked for, then the move, resize or insert succeeds, and no other way would shift any boundary less. A legal way keeps the bands in order and wide enough, covers the range, and keeps every lock. A new band also needs a name that's free, and has to be on the chosen side of the named band, next to it.
 - Locking or unlocking changes that one lock, and nothing else.
-- A `Change`, a `Band` or a list of either that's written as JSON reads back equal.
+- A revision is made whole or not at all, just as its preview said, and leaves what its steps would leave one at a time. A step that's one of the calls follows that call's rules.
+- A rename changes one name and nothing else, and is refused only if the band is unknown or another has the name.
+- If there's any legal way to give the range the top or the bottom that's asked for, then that step succeeds, and no other way would shift any boundary less. It keeps every band, every lock and the other end. A step's refusal is true of the scale at that step.
+- The report of a revision or a comparison has exactly the values that changed band, entered or left, each once, in order and with the right names. Each stretch is as long as it can be.
+- A revision is refused as `locked` only if all of it would succeed with locks ignored, and then the step is the first that a lock stops. If it wouldn't succeed, it gets the very step and refusal that it would get with locks ignored.
+- A `Change`, a `Band`, a list of either, a revision or a `Report` that's written as JSON reads back equal.
 - Every call ends, and none panics.
 
 `stet prove` checks all of these, and fails if one is lost. The proofs stop here:
@@ -84,8 +163,10 @@ For all bands and all arguments:
 - They don't cover how long a call takes, or running out of memory.
 
 ## What's tested
-The defaults, the wording of the messages, the names in JSON and the rejection of a `min_width` below 1 in JSON are only tested. So is speed, by one move through 200,000 bands. The timings above were measured by hand.
+The defaults, the wording of the messages, the names in JSON, and the rejection in JSON of an unknown step or a `min_width` below 1 are only tested. So is that unlocking before each step that's named ends in success. So is speed, by one move and one revision through 200,000 bands. The timings above were measured by hand.
 
 The tests also compare every kind of edit with two models, and accept only a refusal that's true. If it names a lock, they unlock each boundary as it's named, until the edit succeeds. Any other refusal has to be the same with no locks. Of the two models:
 - One searches all possible layouts of ten values. It starts from any layout of up to five bands, around zero and at both ends of Int.
 - The other adds up minimum widths, and is checked against the first. It's used for ranges as wide as all of Int, and minimum widths up to the largest Int.
+
+Revisions of every kind of step are compared with the second model too, unlocking before each step that's named. Reports between two scales are compared with looking up each of twelve values in both.
