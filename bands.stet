@@ -20,8 +20,9 @@ import ./pushing {
   locks_stay,
 }
 import ./reasons {
-  has_name, is_between, is_flaw_of, is_unknown, stops_bottom, stops_insert, stops_move,
-  stops_placing, stops_removal, stops_rename, stops_resize, stops_split, stops_top,
+  has_name, has_room_to_shift, is_between, is_flaw_of, is_unknown, stops_bottom, stops_insert,
+  stops_move, stops_placing, stops_removal, stops_rename, stops_resize, stops_shift, stops_split,
+  stops_top,
 }
 import ./report as reports { is_exact_comparison, report_between }
 import ./steps

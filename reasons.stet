@@ -89,6 +89,28 @@ pub spec fn stops_bottom(refusal: Refusal, all: [Band], to: Int) -> Bool {
   if has_room_above(all, to) { stops_above(refusal, all, to) } else { refusal is :no_room }
 }
 
+pub spec fn stops_shift(refusal: Refusal, all: [Band], by: Int) -> Bool {
+  match refusal {
+    :too_narrow(name) => any i, band in all { band.name == name and is_squeezed(all, i, by) }
+    :locked(name) => by != 0
+      and has_room_to_shift(all, by)
+      and any i in 1..all.size { all[i].name == name and all[i].is_low_locked }
+    else => false
+  }
+}
+
+pub spec fn has_room_to_shift(all: [Band], by: Int) -> Bool {
+  every i in 0..all.size { not is_squeezed(all, i, by) }
+}
+
+// A shift would leave the band at i narrower than its minimum width.
+spec fn is_squeezed(all: [Band], i: Int, by: Int) -> Bool {
+  if not (0 <= i < all.size) { return false }
+  low = if i == 0 { all[i].low } else { all[i].low + by }
+  high = if i == all.size - 1 { all[i].high } else { all[i].high + by }
+  high - low + 1 < all[i].min_width
+}
+
 // The new band would have i bands below it.
 pub spec fn stops_insert(refusal: Refusal, scale: Bands, i: Int, band: Band) -> Bool {
   if not (0 <= i <= scale.all.size) { return false }

@@ -89,6 +89,7 @@ internal fn Bands.after(take self, step: Step) -> Bands fails Refusal {
     :rename(name, new_name) => @rename(name, new_name)
     :move_top(to) => return @with_top(to)
     :move_bottom(to) => return @with_bottom(to)
+    :shift_boundaries(by) => return @shifted(by)
   }
 
   self
@@ -130,6 +131,32 @@ fn Bands.with_bottom(self, low: Int) -> Bands fails Refusal {
   all = fit_above(@all, low)
   check_locks(@all, all)
   Bands { all, low, high: @high }
+}
+
+// Moves every boundary between two bands. The bands in the middle keep their widths, so only the
+// lowest or the highest can become too narrow, and nothing is pushed to make room for it.
+fn Bands.shifted(self, by: Int) -> Bands fails Refusal {
+  claim succeeds == can_shift(@all, by)
+  claim if fails refusal { stops_shift(refusal, @all, by) }
+  claim if succeeds { result.low == @low and result.high == @high }
+  claim if succeeds { is_shifted(@all, result.all, by) }
+
+  last = @all.size - 1
+  if last > 0 {
+    if @all[0].width() + by < @all[0].min_width { fail :too_narrow(@all[0].name) }
+    if @all[last].width() - by < @all[last].min_width { fail :too_narrow(@all[last].name) }
+  }
+
+  // Every boundary now lands inside the range, so these sums can't overflow.
+  proof chain_is_ordered(@all)
+  var all = copy @all
+  for i, edit band in all {
+    if i > 0 { band.low += by }
+    if i < last { band.high += by }
+  }
+
+  check_locks(@all, all)
+  Bands { all, low: @low, high: @high }
 }
 
 internal fn Bands.without_locks(take self) -> Bands {

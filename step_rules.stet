@@ -33,6 +33,7 @@ internal spec fn Bands.allows(self, step: Step) -> Bool {
       has_name(@all, name) and (new_name == name or not has_name(@all, new_name))
     :move_top(to) => fits_below(@all, to + 1)
     :move_bottom(to) => fits_above(@all, to)
+    :shift_boundaries(by) => can_shift(@all, by)
   }
 }
 
@@ -55,6 +56,7 @@ internal spec fn stops_step(refusal: Refusal, scale: Bands, step: Step) -> Bool 
     :rename(name, new_name) => stops_rename(refusal, all, name, new_name)
     :move_top(to) => stops_top(refusal, all, to)
     :move_bottom(to) => stops_bottom(refusal, all, to)
+    :shift_boundaries(by) => stops_shift(refusal, all, by)
   }
 }
 
@@ -103,12 +105,26 @@ internal spec fn is_made(before: [Band], step: Step, after: [Band]) -> Bool {
       is_pushed_down(before, after) and locks_stay(before, after) and after.last()?.high == to
     :move_bottom(to) =>
       is_pushed_up(before, after) and locks_stay(before, after) and after.first()?.low == to
+    :shift_boundaries(by) => is_shifted(before, after, by)
   }
 }
 
 spec fn is_renamed(before: [Band], after: [Band], name: Str, new_name: Str) -> Bool {
   after.size == before.size and every i, was in before {
     after[i] == if was.name == name { Band { ..was, name: new_name } } else { was }
+  }
+}
+
+spec fn can_shift(all: [Band], by: Int) -> Bool {
+  has_room_to_shift(all, by) and every i in 1..all.size { by == 0 or not all[i].is_low_locked }
+}
+
+// Each limit has moved by just that much, unless it's an end of the range. Nothing else differs.
+spec fn is_shifted(before: [Band], after: [Band], by: Int) -> Bool {
+  after.size == before.size and every i, was in before {
+    after[i].is_same_band(was)
+      and after[i].low == was.low + (if i == 0 { 0 } else { by })
+      and after[i].high == was.high + if i == before.size - 1 { 0 } else { by }
   }
 }
 

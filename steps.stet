@@ -16,6 +16,7 @@ pub type Step =
   | rename(name: Text, new_name: Text)
   | move_top(to: Int)
   | move_bottom(to: Int)
+  | shift_boundaries(by: Int)
 
 // JSON would list a case's values by position, which is easy to get wrong by hand. So a step is
 // written by way of a record, as in {"step":"remove","name":"medium","into":"small"}.
@@ -31,6 +32,7 @@ type WrittenStep =
   | rename(Rename)
   | move_top(EndMove)
   | move_bottom(EndMove)
+  | shift_boundaries(Shift)
 
 pub WrittenStep is Json { tag = :member("step") }
 
@@ -42,6 +44,7 @@ data Removal { name: Text, into: Text }
 data Boundary { below: Text }
 data Rename { name: Text, new_name: Text }
 data EndMove { to: Int }
+data Shift { by: Int }
 
 pub Step is StandIn {
   fn stand_in(self) -> WrittenStep {
@@ -57,6 +60,7 @@ pub Step is StandIn {
       :rename(name, new_name) => :rename(Rename { name, new_name })
       :move_top(to) => :move_top(EndMove { to })
       :move_bottom(to) => :move_bottom(EndMove { to })
+      :shift_boundaries(by) => :shift_boundaries(Shift { by })
     }
   }
 
@@ -73,6 +77,7 @@ pub Step is StandIn {
       :rename(Rename { name, new_name }) => :rename(name, new_name)
       :move_top(EndMove { to }) => :move_top(to)
       :move_bottom(EndMove { to }) => :move_bottom(to)
+      :shift_boundaries(Shift { by }) => :shift_boundaries(by)
     }
   }
 }

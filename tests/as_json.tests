@@ -68,6 +68,7 @@ test "each kind of step is written with its kind and its values' names" {
     (:rename("a", "b"), `{"step":"rename","name":"a","new_name":"b"}`),
     (:move_top(1), `{"step":"move_top","to":1}`),
     (:move_bottom(-1), `{"step":"move_bottom","to":-1}`),
+    (:shift_boundaries(-3), `{"step":"shift_boundaries","by":-3}`),
   ]
   for (step, written) in forms {
     expect json.encode(step) == written

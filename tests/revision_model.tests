@@ -18,7 +18,7 @@ fn as_call(step: Step) -> Call? {
     :remove(name, into) => :remove(name, into)
     :lock_boundary(below) => :lock(below)
     :unlock_boundary(below) => :unlock(below)
-    :rename(_, _) | :move_top(_) | :move_bottom(_) => none
+    :rename(_, _) | :move_top(_) | :move_bottom(_) | :shift_boundaries(_) => none
   }
 }
 

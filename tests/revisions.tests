@@ -1,34 +1,14 @@
 // Examples of revisions. Each starts afresh from the rate card, whose lock is below small.
-import bands { Band, Bands, RefusedStep, Refusal, Report, Step, compare }
+import bands { Band, Bands, RefusedStep, Refusal, Step, compare }
+import ./revising { layout, lines }
 import ./scales { heavier_bracket, rate_card }
 
-// Makes a revision that has to succeed, just as its preview says. `reported` is its whole report.
 fn revised(revision: [Step], reported: [Str]) -> Bands {
-  var scale = rate_card()
-  preview = scale.preview(revision)
-  expect scale == rate_card()
-  report = scale.revise(revision)
-  expect report == preview.report and scale == preview.scale
-  expect lines(report) == reported.map(line => copy line)
-  scale
+  revising.revised(rate_card(), revision, reported)
 }
 
 fn expect_refused(revision: [Step], step: Int, refusal: Refusal) {
-  var scale = rate_card()
-  expected = RefusedStep { step, refusal }
-  expect scale.preview(revision) fails expected
-  expect scale.revise(revision) fails expected
-  expect scale == rate_card()
-}
-
-fn lines(report: Report) -> List<Text> {
-  report.changed.map(change => "changed {change}")
-    + report.entered.map(stretch => "entered {stretch}")
-    + report.left.map(stretch => "left {stretch}")
-}
-
-fn layout(scale: Bands) -> Text {
-  scale.all.map(band => "{band.name} {band.low}-{band.high}").join(", ")
+  revising.expect_refused(rate_card(), revision, step, refusal)
 }
 
 fn locks(scale: Bands) -> List<Int> {
