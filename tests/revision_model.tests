@@ -5,7 +5,7 @@ import ./calls { Call }
 import ./counting {
   bands_after, changes_from, position, reasons_to_refuse, room_for, without_locks,
 }
-import ./wide { Pick, Spot, Start }
+import ./wide { Pick, Spot, Start, nearest_int }
 
 // Returns none for a step that only a revision can make.
 fn as_call(step: Step) -> Call? {
@@ -44,12 +44,28 @@ fn reasons_against(all: [Band], step: Step) -> List<Refusal> {
       return [:name_taken(new_name)]
     :move_top(to) if i128(to) + 1 - all[0].low < room_for(all) => return [:no_room]
     :move_bottom(to) if i128(all[all.size - 1].high) + 1 - to < room_for(all) => return [:no_room]
+    :shift_boundaries(by) => {
+      squeezed = squeezed_by(all, by)
+      if not squeezed.is_empty() { return squeezed }
+    }
     else => {}
   }
 
   var reasons = List<Refusal>()
   for i, band in after_step(all, step) {
     if band.is_low_locked and band.low != all[i].low { reasons.push(:locked(band.name)) }
+  }
+
+  reasons
+}
+
+// Measures every band between its new boundaries, wherever they land.
+fn squeezed_by(all: [Band], by: Int) -> List<Refusal> {
+  var boundaries = all.map(band => i128(band.low) + by), reasons = List<Refusal>()
+  boundaries[0] = all[0].low
+  boundaries.push(i128(all[all.size - 1].high) + 1)
+  for i, band in all {
+    if boundaries[i + 1] - boundaries[i] < band.min_width { reasons.push(:too_narrow(band.name)) }
   }
 
   reasons
@@ -70,6 +86,7 @@ fn after_step(all: [Band], step: Step) -> List<Band> {
       } else {
         Int(max(i128(band.low), to + room_for(all[..i])))
       }
+      :shift_boundaries(by) if i > 0 => after[i].low += by
       else => {}
     }
 
@@ -134,6 +151,7 @@ type Drawn =
   | rename(Pick, new_name: Pick)
   | move_top(Spot)
   | move_bottom(Spot)
+  | shift(Pick, Spot)  // As far as takes this boundary to this spot.
 
 // A rename picks from the names that a start may have, so its name may be taken, or freed by then.
 fn Drawn.as_step(self, all: [Band], new_name: Str) -> Step {
@@ -142,6 +160,10 @@ fn Drawn.as_step(self, all: [Band], new_name: Str) -> Step {
     :rename(pick, name) => :rename(all[pick % all.size].name, "band {name}")
     :move_top(spot) => :move_top(spot.high(all, all.size - 1))
     :move_bottom(spot) => :move_bottom(spot.low(all, 0))
+    :shift(pick, spot) => {
+      i = pick % all.size
+      :shift_boundaries(nearest_int(i128(spot.low(all, i)) - all[i].low))
+    }
   }
 }
 
@@ -179,5 +201,18 @@ test "every move of an end that only just fits, or only just doesn't, agrees wit
         check_revision(scale, revision_for(scale.all, [], drawn))
       }
     }
+  }
+}
+
+test "every shift that only just fits, or only just doesn't, agrees with the model" (start: Start) {
+  scale = Bands.new(start.as_bands())
+  count = scale.all.size
+  for nudge in -1..=1 {
+    shifts: List<Drawn> = [
+      :shift(1, :packed_against(0, nudge)),
+      :shift(count - 1, :packed_against(count, nudge)),
+      :shift(1, :unmoved(nudge)),
+    ]
+    for drawn in shifts { check_revision(scale, revision_for(scale.all, [], drawn)) }
   }
 }

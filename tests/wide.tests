@@ -40,7 +40,7 @@ pub type Step =
   | lock(Pick)
   | unlock(Pick)
 
-fn nearest_int(n: i128) -> Int { Int(max(i128(lowest), min(i128(highest), n))) }
+pub fn nearest_int(n: i128) -> Int { Int(max(i128(lowest), min(i128(highest), n))) }
 
 fn Landmark.value(self) -> Int { nearest_int(i128(lowest) + (i128(@eighth) << 61) + @nudge) }
 
