@@ -1,13 +1,14 @@
 // This file is only here for its proofs. The claims on each edit restate its rule. These are about
 // the harm that a user would meet if a rule were wrong, and don't mention how bands are pushed.
 
-part proofs/blame, proofs/reports, proofs/revisions, proofs/rivals
+part proofs/blame, proofs/reports, proofs/revisions, proofs/rivals, proofs/shifts
 
 must not panic
 
 import json
 import ./band {
-  Band, chain_is_ordered, covers, is_chain, is_without_locks, none_cross, with_lock_passed,
+  Band, chain_is_ordered, covers, is_chain, is_without_locks, keeps_locks, none_cross,
+  with_lock_passed,
 }
 import ./bands {
   Bands, Change, Outcome, Refusal, Report, Step, Stretch, Width, is_made, is_safe_edit,
