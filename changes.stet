@@ -25,7 +25,7 @@ pub fn changes_between(before: [Band], after: [Band]) -> List<Change> {
 
     // The report is exact for every pair of bands that the walk has passed.
     invariant every change in changes { is_real(change, before, after) }
-    invariant is_ascending(changes)
+    invariant is_ascending(changes)  // So no value is reported twice.
     invariant every a in 0..before.size {
       every b in 0..after.size {
         if a < i or b < j { is_reported(changes, before[a], after[b]) }

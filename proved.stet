@@ -145,11 +145,6 @@ pub proof fn no_move_of_the_top_is_better(scale: Bands, to: Int, rival: [Band]) 
   }
 
   needs_room(scale.all, rival)
-  prove every j, was in scale.all {
-    if rival[j].low != was.low { not keeps_boundary(scale.all, rival, was.low) }
-  } by {
-    shift_loses_boundary(scale.all, rival, j)
-  }
 }
 
 pub proof fn no_move_of_the_bottom_is_better(scale: Bands, to: Int, rival: [Band]) {

@@ -22,12 +22,11 @@ pub fn fit_above(run: [Band], boundary: i128) -> List<Band> fails Refusal {
 
   claim if succeeds and run.size > 0 { covers(result, boundary, run[run.size - 1].high) }
 
-  proof chain_is_ordered(run)
   var fitted = copy run, low = boundary
   for i, band in run {
     // The bands below i are done. Each was pushed no further than it had to be.
     invariant is_pushed_up(run[..i], fitted[..i])
-    invariant is_packed_above(run[..i], fitted[..i], boundary)
+    invariant is_packed_above(run[..i], fitted[..i], boundary)  // This says where each begins.
 
     // The next band begins where it did, unless those below it need more room.
     invariant low
