@@ -1,5 +1,5 @@
 # bands
-An ordered set of named bands that always covers a range of whole numbers, with no gaps and no overlaps. It suits grade scales, size classes and shipping brackets. A boundary pushes its neighbors when it's moved, and each edit returns the stretches of values that changed bands, so you can reclassify only those. Several edits can be made as one [revision](#revisions), which can also rename bands and move the ends of the range.
+An ordered set of named bands that always covers a range of whole numbers, with no gaps and no overlaps. It suits grade scales, size classes and shipping brackets. A boundary pushes its neighbors when it's moved, and each edit returns the stretches of values that changed bands, so you can reclassify only those. Several edits can be made as one [revision](#revisions), which can also rename bands, move the ends of the range, and shift every boundary at once.
 
 Add it to a Stet project with `stet add PATH/TO/THIS/FOLDER local/bands`.
 
@@ -52,7 +52,7 @@ A move, resize, insert, split or removal returns a list of `Change { low, high, 
 | Refusal | Why |
 |-|-|
 | `unknown_band(name)`, `name_taken(name)` | No band has that name, or one already does. |
-| `too_narrow(name)` | The limits that were asked for don't give this band its minimum width. |
+| `too_narrow(name)` | The limits that were asked for don't give this band its minimum width, or a shift wouldn't leave it that. |
 | `locked(name)` | The boundary below this band is locked, and would be shifted or removed. The edit would succeed with no locks. |
 | `no_room` | The pushed bands would run past an end of the range. |
 | `range_end` | The edit would move an end of the range, which takes a `move_top` or `move_bottom` step in a revision. |
@@ -120,12 +120,14 @@ fn main() {
 | `:rename(name: "small", new_name: "parcel")` | `{"step":"rename","name":"small","new_name":"parcel"}` |
 | `:move_top(to: 29999)` | `{"step":"move_top","to":29999}` |
 | `:move_bottom(to: 50)` | `{"step":"move_bottom","to":50}` |
+| `:shift_boundaries(by: -3)` | `{"step":"shift_boundaries","by":-3}` |
 
-In JSON, a revision is an array of these, and a `min_width` that's left out is 1. Reading fails on an unknown kind of step, or a `min_width` below 1. Read steps that were written by hand with `json.decode_strict`, since `json.decode` skips a member whose name is misspelled.
+In JSON, a revision is an array of these, and a `min_width` that's left out is 1. Reading fails on an unknown kind of step, a missing value that has no default, such as `by`, or a `min_width` below 1. Read steps that were written by hand with `json.decode_strict`, since `json.decode` skips a member whose name is misspelled.
 
 The first eight steps are the calls of the same names. The others are only made in a revision:
 - `rename` keeps the band's limits, minimum width and lock. It's refused as `unknown_band`, or else `name_taken`. Giving a band its own name succeeds.
 - `move_top` and `move_bottom` move one end of the range to a value, which the range then includes. Outward, the end band stretches. Inward, the bands shrink to their minimum widths, nearest first, and are pushed along. None is dropped, so it's `no_room` if they don't fit. Locks hold as ever, and one below the lowest band holds the bottom, either way.
+- `shift_boundaries` adds `by`, which may be any Int, to each boundary between two bands, so one curve fits many scales. The ends of the range stay, and the lowest and the highest band take up the difference. It pushes nothing, so it's `too_narrow` if either would be left under its minimum width. Otherwise it's `locked` if any boundary between two bands is locked. Shifting by 0, or a scale with only one band, always succeeds and changes nothing.
 
 `revise` returns a `Report`, and `preview` returns a `Preview { report, scale }`. A report compares the scale before with the scale after, whatever happened between, just as `bands.compare` does. It can be written as JSON too. Each of its lists is lowest first, and each stretch is as long as it can be:
 
@@ -152,6 +154,7 @@ For all bands and all arguments, where an edit is a single call and not a revisi
 - A revision is made whole or not at all, just as its preview said, and leaves what its steps would leave one at a time. A step that's one of the calls follows that call's rules.
 - A rename changes one name and nothing else, and is refused only if the band is unknown or another has the name.
 - If there's any legal way to give the range the top or the bottom that's asked for, then that step succeeds, and no other way would shift any boundary less. It keeps every band, every lock and the other end. A step's refusal is true of the scale at that step.
+- A shift moves each boundary between two bands by just the amount given, and keeps the range, the order, and every name, minimum width and lock. So `value + by` is then in the band that `value` was in, if both are in the range. It's refused only if a band would be too narrow or a locked boundary would move, and the refusal names that band.
 - The report of a revision or a comparison has exactly the values that changed band, entered or left, each once, in order and with the right names. Each stretch is as long as it can be.
 - A revision is refused as `locked` only if all of it would succeed with locks ignored, and then the step is the first that a lock stops. If it wouldn't succeed, it gets the very step and refusal that it would get with locks ignored.
 - A `Change`, a `Band`, a list of either, a revision or a `Report` that's written as JSON reads back equal.
@@ -163,7 +166,7 @@ For all bands and all arguments, where an edit is a single call and not a revisi
 - They don't cover how long a call takes, or running out of memory.
 
 ## What's tested
-The defaults, the wording of the messages, the names in JSON, and the rejection in JSON of an unknown step or a `min_width` below 1 are only tested. So is that unlocking before each step that's named ends in success. So is speed, by one move and one revision through 200,000 bands. The timings above were measured by hand.
+The defaults, the wording of the messages, the names in JSON, and the rejection in JSON of an unknown step, a missing value or a `min_width` below 1 are only tested. So is that unlocking before each step that's named ends in success. So is speed, by one move, one revision and one shift through 200,000 bands. The timings above were measured by hand.
 
 The tests also compare every kind of edit with two models, and accept only a refusal that's true. If it names a lock, they unlock each boundary as it's named, until the edit succeeds. Any other refusal has to be the same with no locks. Of the two models:
 - One searches all possible layouts of ten values. It starts from any layout of up to five bands, around zero and at both ends of Int.
