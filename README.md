@@ -140,27 +140,37 @@ The first eight steps are the calls of the same names. The others are only made 
 Both calls fail with a `RefusedStep { step, refusal }`, where `step` counts from 1. A lock is blamed only when unlocking would help the whole revision. One that would be refused with all locks ignored, even those that its own steps set, gets the step and the refusal that it would get then. Otherwise it gets the first step that a lock stops, with the band's name as it is at that step. Putting an `unlock_boundary` just before each such step, as it's named, ends in success.
 
 ## What's proved
-For all bands and all arguments, where an edit is a single call and not a revision:
-- Every value in the range belongs to exactly one band, and only a revision changes the range. No two bands share a name, and none is narrower than its minimum width.
+These hold for all bands and all arguments. A layout is *legal* if it covers the range, keeps the bands in order and wide enough, and keeps every lock.
+
+Of any scale:
+- Every value in the range belongs to exactly one band. No two bands share a name, and none is narrower than its minimum width.
 - Both lookups find the right band, and find none only if there isn't one.
-- An edit gives exactly the limits that were asked for. A move, resize or insert shifts another boundary only if a band would otherwise be too narrow, and only until that band has its minimum width. A split or a removal shifts no other boundary.
-- No edit shifts or removes a locked boundary, or takes a band across one.
-- The reported stretches are exactly the values whose band changed, in order and without overlaps, and each names the old band and the new one.
-- A refused edit changes nothing, and an edit is refused only if one of the reasons above applies.
-- The `Refusal` or `Flaw` that's given is true, and so is the name in it. If a move, resize or insert names a lock, then every layout that gives the limits asked for would shift that boundary, or take a band across it.
-- An edit is refused as `locked` only if it would succeed with every lock lifted. Otherwise it gets the very refusal that it would get then. The boundary that's named is locked, and is never the one below the lowest band.
-- If there's any legal way to give a boundary, a band or a new band the limits that are asked for, then the move, resize or insert succeeds, and no other way would shift any boundary less. A legal way keeps the bands in order and wide enough, covers the range, and keeps every lock. A new band also needs a name that's free, and has to be on the chosen side of the named band, next to it.
-- Locking or unlocking changes that one lock, and nothing else.
-- A revision is made whole or not at all, just as its preview said, and leaves what its steps would leave one at a time. A step that's one of the calls follows that call's rules.
-- A rename changes one name and nothing else, and is refused only if the band is unknown or another has the name.
-- If there's any legal way to give the range the top or the bottom that's asked for, then that step succeeds, and no other way would shift any boundary less. It keeps every band, every lock and the other end. A step's refusal is true of the scale at that step.
-- A shift moves each boundary between two bands by just the amount given, and keeps the range, the order, and every name, minimum width and lock. So `value + by` is then in the band that `value` was in, if both are in the range. It's refused only if a band would be too narrow or a locked boundary would move, and the refusal names that band.
-- The report of a revision or a comparison has exactly the values that changed band, entered or left, each once, in order and with the right names. Each stretch is as long as it can be.
-- A revision is refused as `locked` only if all of it would succeed with locks ignored, and then the step is the first that a lock stops. If it wouldn't succeed, it gets the very step and refusal that it would get with locks ignored.
+- `Bands.new` refuses a list only if it has a flaw, and the `Flaw` that it gives is true.
 - A `Change`, a `Band`, a list of either, a revision or a `Report` that's written as JSON reads back equal.
 - Every call ends, and none panics.
 
+Of an edit, which is a single call and not a revision:
+- It gives exactly the limits that were asked for, and the neighbors stretch or shrink to meet them. The range stays as it was.
+- A move, resize or insert pushes a further boundary only if a band would otherwise be too narrow, and only until that band has its minimum width. A split or a removal pushes none.
+- If any legal layout has the limits that were asked for, the move, resize or insert succeeds, and no such layout shifts any boundary less. A new band also needs a name that's free, and has to be next to the named band, on the chosen side.
+- It never shifts or removes a locked boundary, or takes a band across one. Locking or unlocking changes that one lock, and nothing else.
+- Its report has exactly the values whose band changed, each once and in order, with the names of the old band and the new one.
+- If it's refused, nothing changes, and the `Refusal` is true, as is the name in it.
+- It's refused as `locked` only if it would succeed with every lock lifted. Otherwise it gets the very refusal that it would get then.
+- A lock that it names is in the way: the edit can't be made without shifting or removing that boundary, or taking a band across it. It never names the lock below the lowest band.
+
+Of a revision:
+- It's made whole or not at all, and leaves what its steps would leave one at a time. A step that's one of the calls follows that call's rules.
+- It does just what its preview said, if the scale hasn't changed since the preview.
+- A rename changes one name and nothing else. It's refused only if the band is unknown, or another has the name.
+- Moving the top or the bottom keeps every band, every lock and the other end. If any legal layout covers the new range, the step succeeds, and no such layout shifts any boundary less.
+- A shift moves each boundary between two bands by just the amount given, and keeps the range, the order, and every name, minimum width and lock. So `value + by` is then in the band that `value` was in, if both are in the range. It's refused only if a band would be too narrow or a locked boundary would move.
+- Its report, like that of `compare`, has exactly the values that changed band, entered or left, each once, in order and with the right names. Each stretch is as long as it can be.
+- A step's refusal, and the name in it, are true of the scale at that step.
+- It's refused as `locked` only if all of it would succeed with locks ignored, and then the step is the first that a lock stops. Otherwise it gets the very step and refusal that it would get with locks ignored.
+
 `stet prove` checks all of these, and fails if one is lost. The proofs stop here:
+- Nothing ties a revision to the scale that it was previewed on. If the scale has changed since, even by that same revision, the steps are made on it as it is then, with no warning. A shift that's applied twice moves the boundaries twice.
 - If several locks are in the way, or a list has several flaws, they don't say which is named.
 - That a `min_width` is at least 1 is checked at run time, in the caller, which panics if it isn't.
 - They don't cover how long a call takes, or running out of memory.
