@@ -29,3 +29,14 @@ pub const heavier_bracket: List<Step> = [
   :split(name: "large", at: 20000, new_name: "freight", min_width: 1),
   :move_boundary(below: "medium", to: 2500),
 ]
+
+// The pass mark is the boundary below D.
+pub fn three_grades(locked: [Str] = []) -> Bands {
+  var scale = Bands.new([
+    Band { name: "F", low: 0, high: 59 },
+    Band { name: "D", low: 60, high: 69 },
+    Band { name: "C", low: 70, high: 100 },
+  ])
+  for name in locked { scale.lock_boundary(below: name) }
+  scale
+}
