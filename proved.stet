@@ -1,7 +1,7 @@
 // This file is only here for its proofs. The claims on each edit restate its rule. These are about
 // the harm that a user would meet if a rule were wrong, and don't mention how bands are pushed.
 
-part proofs/blame, proofs/reports, proofs/revisions, proofs/rivals, proofs/shifts
+part proofs/approvals, proofs/blame, proofs/reports, proofs/revisions, proofs/rivals, proofs/shifts
 
 must not panic
 
