@@ -17,6 +17,7 @@ None.
 11. The report of a revision, or between two scales, has exactly the values that changed band, entered or left, each once, with the right names. Only names count, and each stretch is as long as it can be.
 12. A revision is refused as `locked` only if all of it would succeed with every lock ignored, even those that it sets. Then it names the first step that a lock stops. Otherwise it gets the very step and refusal that it would get with locks ignored.
 13. A shift that's made moves each boundary between two bands by just the amount given, and leaves the range as it was. Every band keeps its name, its place in the order and its minimum width.
+14. A revision that's applied on condition does just what its preview on those bands said, or is refused and changes nothing. It's refused as a changed scale exactly when a name, limit, minimum width or lock differs, whatever its steps.
 
 ## Other rules that a user would notice
 - Only a revision's `move_top` and `move_bottom` steps move an end of the range. Any other edit or step that would, or that would push a band past an end, is refused.
@@ -24,7 +25,7 @@ None.
 - A shift pushes nothing. If it would leave the lowest or the highest band under its minimum width, it's `too_narrow` with that band's name, even if a boundary would pass an end of the range.
 - A lock between two bands refuses any shift but 0, even if another boundary would land on the locked place. A lock below the lowest band refuses none, and stays.
 - A rename is refused as `unknown_band` before `name_taken`, and giving a band its own name succeeds. Later steps, and their refusals, use the new name.
-- A revision isn't tied to the scale that it was previewed on. If the scale has been edited since, the steps are made on it as it is then.
+- A condition whose bands aren't a scale at all, such as an empty list or one that's out of order, is refused as a changed scale.
 - An edit is done exactly as asked, or refused. It never just goes as far as it can.
 - A lock holds a place, so it may pass to another band. The band on either side may be split, or give way to another, as long as the boundary stays where it is and no band crosses it. Removing a locked boundary counts as shifting it. Once E is inserted at the lock below D, unlocking below D succeeds and does nothing, and the lock stays below E.
 - If several locks are in the way, any one of them may be named, and unlocking each as it's named ends in success. In a revision, the unlock goes just before the step that's named.

@@ -45,6 +45,7 @@ Limits include both ends, and may be any Int. A boundary is named by the band ab
 | `remove(name, into)` | Gives all of a band's values to the neighbor named `into`. |
 | `lock_boundary(below)`, `unlock_boundary(below)` | Locks or unlocks a boundary. |
 | `revise(steps)`, `preview(steps)` | Makes a [revision](#revisions), or says what it would do. |
+| `revise_if_unchanged(previewed_on, steps)` | Makes a revision only if the bands are still the ones that it was previewed on. |
 | `bands.compare(before, after)` | Returns a `Report` of how any two scales differ. |
 
 A move, resize, insert, split or removal returns a list of `Change { low, high, from, to }`, lowest first, where `from` and `to` are names. Or it fails with a `Refusal`, and changes nothing:
@@ -69,7 +70,7 @@ A revision is a `List<Step>`. Its steps are made in order, each by its own rules
 
 ```stet
 import json
-import local/bands { Band, Bands, Step }
+import local/bands { Band, Bands, ChangedScale, Step }
 
 fn main() {
   var rates = Bands.new([
@@ -85,19 +86,28 @@ fn main() {
     :move_boundary(below: "medium", to: 2500),
   ]
 
-  // Look at it now, and save it once it's approved.
+  // Look at it now. Once it's approved, save it with the bands that it was previewed on.
   preview = rates.preview(revision)
   Console.print("up to {preview.scale.high}, from {rates.high}")
   // up to 29999, from 19999
-  approved = json.encode(revision)
+  saved_steps = json.encode(revision)
+  saved_bands = json.encode(rates.all)
 
-  // Apply it later.
-  report = rates.revise(json.decode_strict<List<Step>>(approved))
+  // Apply it later, on condition that the scale is still the same.
+  approved = json.decode_strict<List<Step>>(saved_steps)
+  previewed_on = json.decode_strict<List<Band>>(saved_bands)
+  report = rates.revise_if_unchanged(previewed_on, approved)
   for change in report.changed { Console.print("changed {change}") }
   for stretch in report.entered { Console.print("entered {stretch}") }
   for stretch in report.left { Console.print("left {stretch}") }
   // changed 2000 to 2499: medium -> small
   // entered 20000 to 29999: freight
+
+  // A retry doesn't apply it twice.
+  _ = rates.revise_if_unchanged(previewed_on, approved) catch ChangedScale(changed) {
+    Console.print("{changed}")
+  }
+  // the scale has changed since the revision was previewed
 
   _ = rates.revise([
     :rename(name: "small", new_name: "parcel"),
@@ -139,6 +149,8 @@ The first eight steps are the calls of the same names. The others are only made 
 
 Both calls fail with a `RefusedStep { step, refusal }`, where `step` counts from 1. A lock is blamed only when unlocking would help the whole revision. One that would be refused with all locks ignored, even those that its own steps set, gets the step and the refusal that it would get then. Otherwise it gets the first step that a lock stops, with the band's name as it is at that step. Putting an `unlock_boundary` just before each such step, as it's named, ends in success.
 
+`revise` makes the steps on the scale as it is, whatever was previewed, so a shift that's applied twice moves the boundaries twice. To apply a revision that was approved earlier, use `revise_if_unchanged`. If any name, limit, minimum width or lock differs from the bands that it's given, it fails with a `ChangedScale`, whatever the steps, and changes nothing. Otherwise it does just what `revise` does, and may fail with a `RefusedStep`. A scale that was edited and then put back counts as the same.
+
 ## What's proved
 These hold for all bands and all arguments. A layout is *legal* if it covers the range, keeps the bands in order and wide enough, and keeps every lock.
 
@@ -162,6 +174,7 @@ Of an edit, which is a single call and not a revision:
 Of a revision:
 - It's made whole or not at all, and leaves what its steps would leave one at a time. A step that's one of the calls follows that call's rules.
 - It does just what its preview said, if the scale hasn't changed since the preview.
+- Applied on condition, it does just what its preview on those bands said, or is refused and changes nothing. It's refused as a changed scale exactly when the bands differ, and otherwise only as its preview was.
 - A rename changes one name and nothing else. It's refused only if the band is unknown, or another has the name.
 - Moving the top or the bottom keeps every band, every lock and the other end. If any legal layout covers the new range, the step succeeds, and no such layout shifts any boundary less.
 - A shift moves each boundary between two bands by just the amount given, and keeps the range, the order, and every name, minimum width and lock. So `value + by` is then in the band that `value` was in, if both are in the range. It's refused only if a band would be too narrow or a locked boundary would move.
@@ -170,7 +183,7 @@ Of a revision:
 - It's refused as `locked` only if all of it would succeed with locks ignored, and then the step is the first that a lock stops. Otherwise it gets the very step and refusal that it would get with locks ignored.
 
 `stet prove` checks all of these, and fails if one is lost. The proofs stop here:
-- Nothing ties a revision to the scale that it was previewed on. If the scale has changed since, even by that same revision, the steps are made on it as it is then, with no warning. A shift that's applied twice moves the boundaries twice.
+- Only `revise_if_unchanged` ties a revision to the scale that it was previewed on, and only if it's given that scale's bands.
 - If several locks are in the way, or a list has several flaws, they don't say which is named.
 - That a `min_width` is at least 1 is checked at run time, in the caller, which panics if it isn't.
 - They don't cover how long a call takes, or running out of memory.

@@ -39,7 +39,9 @@ pub type Width = model.Width
 pub type Bands { pub readonly all: List<Band>, pub readonly low: Int, pub readonly high: Int }
   claim covers(@all, @low, @high)
   claim has_unique_names(@all)
-  claim every method except [revise] { @low == old @low and @high == old @high }
+  claim every method except [revise, revise_if_unchanged] {
+    @low == old @low and @high == old @high
+  }
 
 // What's wrong with a list that was given to Bands.new. Each Text is the name of a band.
 pub type Flaw =

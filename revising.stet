@@ -11,6 +11,13 @@ RefusedStep is Shown {
   fn text(self) -> Text { "step {@step}: {@refusal}" }
 }
 
+// The scale isn't the one that the revision was previewed on, so none of its steps was tried.
+pub data ChangedScale {}
+
+ChangedScale is Shown {
+  fn text(self) -> Text { "the scale has changed since the revision was previewed" }
+}
+
 // What a revision would do.
 pub data Preview { report: Report, scale: Bands }
 
@@ -27,6 +34,21 @@ pub fn Bands.revise(edit self, revision: [Step]) -> Report fails RefusedStep {
   Preview { report, scale } = @preview(revision)
   self = scale
   report
+}
+
+// The same, on condition that the bands are still `previewed_on`, which is the `all` of the scale
+// that the revision was previewed on. Use this to apply a revision that was approved earlier.
+pub fn Bands.revise_if_unchanged(edit self, previewed_on: [Band], revision: [Step]) -> Report
+    fails ChangedScale | RefusedStep {
+  claim (fails ChangedScale) == (old @all != previewed_on)
+  claim if fails { identical(self, old self) }
+  claim if fails RefusedStep(refused) { (old self).preview(revision) fails refused }
+  claim if succeeds {
+    (old self).preview(revision) == Preview { report: result, scale: self }
+  }
+
+  if @all != previewed_on { fail ChangedScale {} }
+  @revise(revision)
 }
 
 // Returns the report and the scale that `revise` would leave, or fails as it would.

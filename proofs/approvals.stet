@@ -18,5 +18,5 @@ pub fn does_only_what_was_approved(
   // Refusing every revision wouldn't do.
   claim if old scale == previewed and previewed.preview(revision) returns _ { succeeds }
 
-  scale.revise(revision)
+  scale.revise_if_unchanged(previewed.all, revision)
 }
