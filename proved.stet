@@ -11,7 +11,7 @@ import ./band {
   with_lock_passed,
 }
 import ./bands {
-  Bands, Change, Outcome, Refusal, Report, Step, Stretch, Width, is_made, is_safe_edit,
+  Bands, Change, Outcome, Preview, Refusal, Report, Step, Stretch, Width, is_made, is_safe_edit,
   one_at_a_time, outcome_of, stops_step,
 }
 import ./report { is_exact_comparison }

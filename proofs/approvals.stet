@@ -20,3 +20,14 @@ pub fn does_only_what_was_approved(
 
   scale.revise_if_unchanged(previewed.all, revision)
 }
+
+// A revision that looks as if it does nothing does nothing.
+pub proof fn empty_preview_changes_nothing(scale: Bands, revision: [Step]) {
+  claim if scale.preview(revision) returns preview and lists_nothing(preview) {
+    preview.scale == scale
+  }
+}
+
+spec fn lists_nothing(preview: Preview) -> Bool {
+  preview.report == Report { changed: [], entered: [], left: [] }
+}
