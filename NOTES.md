@@ -12,12 +12,13 @@ None.
 6. An edit that's refused changes nothing, and an edit that breaks no rule isn't refused.
 7. The reason that's given for refusing an edit or a list is true, and a lock that it names is in the way.
 8. An edit is refused as `locked` only if it would succeed with every lock lifted. Otherwise it gets the very refusal that it would get with no locks.
-9. A revision, a report or a list of bands that's written as JSON reads back the same.
+9. A revision, a report, a preview's lists of locks and minimum widths, or a list of bands that's written as JSON reads back the same.
 10. A revision is made whole or not at all, just as its preview said, and leaves what its steps would leave one at a time.
 11. The report of a revision, or between two scales, has exactly the values that changed band, entered or left, each once, with the right names. Only names count, and each stretch is as long as it can be.
 12. A revision is refused as `locked` only if all of it would succeed with every lock ignored, even those that it sets. Then it names the first step that a lock stops. Otherwise it gets the very step and refusal that it would get with locks ignored.
 13. A shift that's made moves each boundary between two bands by just the amount given, and leaves the range as it was. Every band keeps its name, its place in the order and its minimum width.
 14. A revision that's applied on condition does just what its preview on those bands said, or is refused and changes nothing. It's refused as a changed scale exactly when a name, limit, minimum width or lock differs, whatever its steps.
+15. A preview lists exactly the places that lose or gain a lock, and the names in both scales whose minimum widths differ. If those lists and its report are all empty, the revision leaves the scale exactly as it was.
 
 ## Other rules that a user would notice
 - Only a revision's `move_top` and `move_bottom` steps move an end of the range. Any other edit or step that would, or that would push a band past an end, is refused.
@@ -38,4 +39,4 @@ None.
 - A band that takes a removed band's values keeps its own minimum width. The only band can't be removed.
 - A stretch has one old band and one new band, so two stretches may touch.
 - A `min_width` is a number that's at least 1, which the caller checks if it comes from outside. Reading a band or a step from JSON fails cleanly if it's below 1.
-- In JSON, the members of a `Change`, a `Band`, a `Stretch` or a `Report` have its fields' names. A step's kind is in the member `step`, and an unknown kind can't be read.
+- In JSON, the members of a `Change`, a `Band`, a `Stretch`, a `Report`, a `WidthChange` or a `ConstraintReport` have its fields' names. A step's kind is in the member `step`, and an unknown kind can't be read.

@@ -84,12 +84,15 @@ fn main() {
     :move_top(to: 29999),
     :split(name: "large", at: 20000, new_name: "freight", min_width: 1),
     :move_boundary(below: "medium", to: 2500),
+    :lock_boundary(below: "freight"),
   ]
 
   // Look at it now. Once it's approved, save it with the bands that it was previewed on.
   preview = rates.preview(revision)
   Console.print("up to {preview.scale.high}, from {rates.high}")
   // up to 29999, from 19999
+  Console.print(json.encode(preview.constraints))
+  // {"locks_lost":[],"locks_gained":[20000],"min_widths":[]}
   saved_steps = json.encode(revision)
   saved_bands = json.encode(rates.all)
 
@@ -139,7 +142,7 @@ The first eight steps are the calls of the same names. The others are only made 
 - `move_top` and `move_bottom` move one end of the range to a value, which the range then includes. Outward, the end band stretches. Inward, the bands shrink to their minimum widths, nearest first, and are pushed along. None is dropped, so it's `no_room` if they don't fit. Locks hold as ever, and one below the lowest band holds the bottom, either way.
 - `shift_boundaries` adds `by`, which may be any Int, to each boundary between two bands, so one curve fits many scales. The ends of the range stay, and the lowest and the highest band take up the difference. It pushes nothing, so it's `too_narrow` if either would be left under its minimum width. Otherwise it's `locked` if any boundary between two bands is locked. Shifting by 0, or a scale with only one band, always succeeds and changes nothing.
 
-`revise` returns a `Report`, and `preview` returns a `Preview { report, scale }`. A report compares the scale before with the scale after, whatever happened between, just as `bands.compare` does. It can be written as JSON too. Each of its lists is lowest first, and each stretch is as long as it can be:
+`revise` returns a `Report`, and `preview` returns a `Preview { report, constraints, scale }`. A report compares the scale before with the scale after, whatever happened between, just as `bands.compare` does. It can be written as JSON too. Each of its lists is lowest first, and each stretch is as long as it can be:
 
 | List | The values that are |
 |-|-|
@@ -147,7 +150,16 @@ The first eight steps are the calls of the same names. The others are only made 
 | `entered`, of `Stretch { low, high, band }` | Only in the new range. `band` is the new band's name. |
 | `left`, of `Stretch { low, high, band }` | Only in the old range. `band` is the old band's name. |
 
-Both calls fail with a `RefusedStep { step, refusal }`, where `step` counts from 1. A lock is blamed only when unlocking would help the whole revision. One that would be refused with all locks ignored, even those that its own steps set, gets the step and the refusal that it would get then. Otherwise it gets the first step that a lock stops, with the band's name as it is at that step. Putting an `unlock_boundary` just before each such step, as it's named, ends in success.
+A report leaves out locks and minimum widths, so show whoever approves a revision the preview's `constraints` too. That's a `ConstraintReport`, which also compares only the scale before with the scale after. If its lists and the report's are all empty, the revision changes nothing.
+
+| List | What it has, lowest first |
+|-|-|
+| `locks_lost`, `locks_gained`, of Int | The places that lose a lock, and those that gain one. A place is the first value above the boundary, so a lock that passes to another band isn't listed. |
+| `min_widths`, of `WidthChange { name, from, to }` | Each name that's in both scales with different minimum widths, with the old width and the new, in the new scale's order. |
+
+In JSON, it's text such as `{"locks_lost":[60],"locks_gained":[70],"min_widths":[{"name":"C","from":1,"to":20}]}`.
+
+`revise` and `preview` fail with a `RefusedStep { step, refusal }`, where `step` counts from 1. A lock is blamed only when unlocking would help the whole revision. One that would be refused with all locks ignored, even those that its own steps set, gets the step and the refusal that it would get then. Otherwise it gets the first step that a lock stops, with the band's name as it is at that step. Putting an `unlock_boundary` just before each such step, as it's named, ends in success.
 
 `revise` makes the steps on the scale as it is, whatever was previewed, so a shift that's applied twice moves the boundaries twice. To apply a revision that was approved earlier, use `revise_if_unchanged`. If any name, limit, minimum width or lock differs from the bands that it's given, it fails with a `ChangedScale`, whatever the steps, and changes nothing. Otherwise it does just what `revise` does, and may fail with a `RefusedStep`. A scale that was edited and then put back counts as the same.
 
@@ -158,7 +170,7 @@ Of any scale:
 - Every value in the range belongs to exactly one band. No two bands share a name, and none is narrower than its minimum width.
 - Both lookups find the right band, and find none only if there isn't one.
 - `Bands.new` refuses a list only if it has a flaw, and the `Flaw` that it gives is true.
-- A `Change`, a `Band`, a list of either, a revision or a `Report` that's written as JSON reads back equal.
+- A `Change`, a `Band`, a list of either, a revision, a `Report` or a `ConstraintReport` that's written as JSON reads back equal.
 - Every call ends, and none panics.
 
 Of an edit, which is a single call and not a revision:
@@ -179,6 +191,7 @@ Of a revision:
 - Moving the top or the bottom keeps every band, every lock and the other end. If any legal layout covers the new range, the step succeeds, and no such layout shifts any boundary less.
 - A shift moves each boundary between two bands by just the amount given, and keeps the range, the order, and every name, minimum width and lock. So `value + by` is then in the band that `value` was in, if both are in the range. It's refused only if a band would be too narrow or a locked boundary would move.
 - Its report, like that of `compare`, has exactly the values that changed band, entered or left, each once, in order and with the right names. Each stretch is as long as it can be.
+- Its preview lists exactly the locks that are lost or gained, and the minimum widths that differ, each once and in order. If those lists and the report are all empty, it leaves the scale exactly as it was.
 - A step's refusal, and the name in it, are true of the scale at that step.
 - It's refused as `locked` only if all of it would succeed with locks ignored, and then the step is the first that a lock stops. Otherwise it gets the very step and refusal that it would get with locks ignored.
 

@@ -50,7 +50,7 @@ pub spec fn keeps_locks(before: [Band], after: [Band]) -> Bool {
   }
 }
 
-spec fn is_locked_at(bands: [Band], boundary: Int) -> Bool {
+pub spec fn is_locked_at(bands: [Band], boundary: Int) -> Bool {
   any band in bands { band.is_low_locked and band.low == boundary }
 }
 

@@ -15,6 +15,7 @@ import ./band as model {
   with_lock_passed,
 }
 import ./changes { changes_between, is_exact_report }
+import ./constraints { are_exact_constraints, constraints_between }
 import ./pushing {
   check_locks, fit_above, fit_below, fits_above, fits_below, is_pushed_down, is_pushed_up,
   locks_stay,
@@ -29,10 +30,12 @@ import ./steps
 
 pub type Band = model.Band
 pub type Change = changes.Change
+pub type ConstraintReport = constraints.ConstraintReport
 pub type Report = reports.Report
 pub type Step = steps.Step
 pub type Stretch = reports.Stretch
 pub type Width = model.Width
+pub type WidthChange = constraints.WidthChange
 
 // The bands, lowest first, and the range that they cover. The range includes both of its ends, and
 // only a revision can move them.

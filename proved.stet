@@ -11,9 +11,10 @@ import ./band {
   with_lock_passed,
 }
 import ./bands {
-  Bands, Change, Outcome, Preview, Refusal, Report, Step, Stretch, Width, is_made, is_safe_edit,
-  one_at_a_time, outcome_of, stops_step,
+  Bands, Change, ConstraintReport, Outcome, Preview, Refusal, Report, Step, Stretch, Width, is_made,
+  is_safe_edit, one_at_a_time, outcome_of, stops_step,
 }
+import ./constraints { are_exact_constraints }
 import ./report { is_exact_comparison }
 import ./pushing { is_pushed_down, is_pushed_up, room_for }
 import ./reasons { stops_above, stops_below, stops_insert }
@@ -46,6 +47,10 @@ pub proof fn bands_read_back(band: Band, all: List<Band>) {
 pub proof fn revisions_read_back(revision: List<Step>, report: Report) {
   claim json.try_decode<List<Step>>(json.encode(revision)) == revision
   claim json.try_decode<Report>(json.encode(report)) == report
+}
+
+pub proof fn constraints_read_back(constraints: ConstraintReport) {
+  claim json.try_decode<ConstraintReport>(json.encode(constraints)) == constraints
 }
 
 // Nobody could do better by hand. A *rival* is any layout of the bands, at their minimum widths or

@@ -18,8 +18,8 @@ ChangedScale is Shown {
   fn text(self) -> Text { "the scale has changed since the revision was previewed" }
 }
 
-// What a revision would do.
-pub data Preview { report: Report, scale: Bands }
+// What a revision would do. If every list in both reports is empty, it would change nothing.
+pub data Preview { report: Report, constraints: ConstraintReport, scale: Bands }
 
 // Makes the steps in order, and reports how the scale after them differs from the one before.
 pub fn Bands.revise(edit self, revision: [Step]) -> Report fails RefusedStep {
@@ -27,11 +27,14 @@ pub fn Bands.revise(edit self, revision: [Step]) -> Report fails RefusedStep {
     (old self).preview(revision) fails refused and identical(self, old self)
   }
 
-  claim if succeeds {
-    (old self).preview(revision) == Preview { report: result, scale: self }
+  claim if (old self).preview(revision) fails _ { fails }
+  claim if succeeds and (old self).preview(revision) returns preview {
+    preview.report == result and preview.scale == self
   }
 
-  Preview { report, scale } = @preview(revision)
+  // This doesn't call `preview`, which would also compare the locks and the minimum widths.
+  scale = @after_revision(revision)
+  report = compare(self, scale)
   self = scale
   report
 }
@@ -43,20 +46,26 @@ pub fn Bands.revise_if_unchanged(edit self, previewed_on: [Band], revision: [Ste
   claim (fails ChangedScale) == (old @all != previewed_on)
   claim if fails { identical(self, old self) }
   claim if fails RefusedStep(refused) { (old self).preview(revision) fails refused }
-  claim if succeeds {
-    (old self).preview(revision) == Preview { report: result, scale: self }
+  claim if (old self).preview(revision) fails _ { fails }
+  claim if succeeds and (old self).preview(revision) returns preview {
+    preview.report == result and preview.scale == self
   }
 
   if @all != previewed_on { fail ChangedScale {} }
   @revise(revision)
 }
 
-// Returns the report and the scale that `revise` would leave, or fails as it would.
+// Returns the report and the scale that `revise` would leave, and the locks and minimum widths that
+// would differ. Or it fails as `revise` would.
 pub fn Bands.preview(self, revision: [Step]) -> Preview fails RefusedStep {
   spec with_locks = one_at_a_time(self, revision, ignores_locks: false)
   spec ignoring_locks = one_at_a_time(self, revision, ignores_locks: true)
   claim if succeeds { with_locks == :made(result.scale) }
   claim if succeeds { is_exact_comparison(result.report, @all, result.scale.all) }
+  claim if succeeds {
+    are_exact_constraints(result.constraints, @all, result.scale.all)
+  }
+
   claim if fails refused {
     answer = Outcome.refused(refused.step, refused.refusal)
     if with_locks is :refused(_, :locked(_)) and ignoring_locks is not :made(_) {
@@ -66,13 +75,16 @@ pub fn Bands.preview(self, revision: [Step]) -> Preview fails RefusedStep {
     }
   }
 
-  scale = @after_steps(revision, ignores_locks: false) catch refused {
+  scale = @after_revision(revision)
+  Preview { report: compare(self, scale), constraints: constraints_between(@all, scale.all), scale }
+}
+
+fn Bands.after_revision(self, revision: [Step]) -> Bands fails RefusedStep {
+  @after_steps(revision, ignores_locks: false) catch refused {
     // Unlocking wouldn't help if a later step is refused even so, and then that's the answer.
     if refused.refusal is :locked(_) { _ = @after_steps(revision, ignores_locks: true) }
     fail refused
   }
-
-  Preview { report: compare(self, scale), scale }
 }
 
 fn Bands.after_steps(self, revision: [Step], ignores_locks: Bool) -> Bands fails RefusedStep {

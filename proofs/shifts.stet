@@ -32,4 +32,9 @@ pub proof fn no_shift_is_refused_in_vain(scale: Bands, by: Int, rival: [Band]) {
   } by {
     shift_loses_boundary(scale.all, rival, j)
   }
+
+  // Without this step, the search is long.
+  if scale.preview([:shift_boundaries(by)]) returns curved {
+    prove is_made(scale.all, :shift_boundaries(by), curved.scale.all)
+  }
 }

@@ -1,19 +1,74 @@
 // What a preview says of locks and minimum widths.
-import bands { Preview, Step }
+import bands { Band, Bands, ConstraintReport, Step }
+import json
 import ./revising { lines }
 import ./scales { three_grades }
 
-// All that a preview lists, for whoever approves it.
-fn listed(preview: Preview) -> List<Text> { lines(preview.report) }
+// All that the revision's preview lists, for whoever approves it.
+fn listed(scale: Bands, revision: [Step]) -> List<Text> {
+  preview = scale.preview(revision)
+  constraints = preview.constraints
+  expect json.decode_strict<ConstraintReport>(json.encode(constraints)) == constraints
+  constraints.locks_lost.map(place => "lost {place}")
+    + constraints.locks_gained.map(place => "gained {place}")
+    + constraints.min_widths.map(change => "width {change}")
+    + lines(preview.report)
+}
+
+const unlock = Step.unlock_boundary(below: "D")
+const lock = Step.lock_boundary(below: "D")
+
+const wider_c: List<Step> = [
+  :remove(name: "C", into: "D"),
+  :split(name: "D", at: 70, new_name: "C", min_width: 20),
+]
 
 test "lifting the pass mark's lock doesn't look as if it does nothing" {
-  expect not listed(three_grades(locked: ["D"]).preview([:unlock_boundary(below: "D")])).is_empty()
+  expect listed(three_grades(locked: ["D"]), [unlock]) == ["lost 60"]
 }
 
 test "a new minimum width doesn't look as if it does nothing" {
-  revision: List<Step> = [
-    :remove(name: "C", into: "D"),
-    :split(name: "D", at: 70, new_name: "C", min_width: 20),
+  expect listed(three_grades(), wider_c) == ["width C: 1 -> 20"]
+}
+
+test "a lock that's moved is lost at one place and gained at another" {
+  expect listed(three_grades(locked: ["D"]), [unlock, :move_boundary(below: "D", to: 50), lock])
+    == ["lost 60", "gained 50", "changed 50 to 59: F -> D"]
+}
+
+test "a lock that's put back isn't listed" {
+  expect listed(three_grades(locked: ["D"]), [unlock, lock]) == []
+}
+
+test "a lock that passes to another band isn't listed" {
+  insert = Step.insert_below(name: "D", band: Band { name: "E", low: 60, high: 64 })
+  expect listed(three_grades(locked: ["D"]), [insert]) == ["changed 60 to 64: D -> E"]
+}
+
+test "locks are listed lowest first" {
+  expect listed(three_grades(), [:lock_boundary(below: "C"), :lock_boundary(below: "F")])
+    == ["gained 0", "gained 70"]
+}
+
+test "minimum widths go by name, in the new scale's order" {
+  swap: List<Step> = [:rename("C", "x"), :rename("F", "C"), :rename("x", "F")]
+  expect listed(three_grades(), wider_c + swap)
+    == ["width F: 1 -> 20", "changed 0 to 59: F -> C", "changed 70 to 100: C -> F"]
+  expect listed(three_grades().preview(wider_c).scale, swap) == [
+    "width C: 20 -> 1",
+    "width F: 1 -> 20",
+    "changed 0 to 59: F -> C",
+    "changed 70 to 100: C -> F",
   ]
-  expect not listed(three_grades().preview(revision)).is_empty()
+}
+
+test "a name that's in only one of the scales has no minimum width to compare" {
+  expect listed(three_grades(), wider_c + [Step.rename("C", "c")]) == ["changed 70 to 100: C -> c"]
+}
+
+test "the lists are written with their fields' names, and the report is written without them" {
+  preview = three_grades(locked: ["D"]).preview(wider_c + [unlock, :lock_boundary(below: "C")])
+  expect json.encode(preview.constraints)
+    == `{"locks_lost":[60],"locks_gained":[70],"min_widths":[{"name":"C","from":1,"to":20}]}`
+  expect json.encode(preview.report) == `{"changed":[],"entered":[],"left":[]}`
 }

@@ -133,7 +133,11 @@ test "a lock between two bands stops any shift but 0" {
   // At -10, the next boundary up would land on the locked place.
   expect_refused(scale, [shift(each(1, -1, -10))], step: 1, :locked(name))
   expect revised(scale, [shift(0)], []) == scale
-  expect scale.preview([:unlock_boundary(below: name), shift(-3)]) == exam().preview([shift(-3)])
+
+  // Once it's unlocked, the preview is as if there had been no lock, but says that one is lost.
+  var expected = exam().preview([shift(-3)])
+  expected.constraints.locks_lost = [scale.band_named(name)?.low else panic("a band of the exam")]
+  expect scale.preview([:unlock_boundary(below: name), shift(-3)]) == expected
 }
 
 test "a lock below the lowest band stops no shift, and stays" {
