@@ -202,10 +202,10 @@ Of a revision:
 - They don't cover how long a call takes, or running out of memory.
 
 ## What's tested
-The defaults, the wording of the messages, the names in JSON, and the rejection in JSON of an unknown step, a missing value or a `min_width` below 1 are only tested. So is that unlocking before each step that's named ends in success. So is speed, by one move, one revision and one shift through 200,000 bands. The timings above were measured by hand.
+The defaults, the wording of the messages, the names in JSON, and the rejection in JSON of an unknown step, a missing value or a `min_width` below 1 are only tested. So is that unlocking before each step that's named ends in success. So is speed, by one move, one revision, one shift, one condition and one preview of locks and minimum widths, each through 200,000 bands. The timings above were measured by hand.
 
 The tests also compare every kind of edit with two models, and accept only a refusal that's true. If it names a lock, they unlock each boundary as it's named, until the edit succeeds. Any other refusal has to be the same with no locks. Of the two models:
 - One searches all possible layouts of ten values. It starts from any layout of up to five bands, around zero and at both ends of Int.
 - The other adds up minimum widths, and is checked against the first. It's used for ranges as wide as all of Int, and minimum widths up to the largest Int.
 
-Revisions of every kind of step are compared with the second model too, unlocking before each step that's named. Reports between two scales are compared with looking up each of twelve values in both.
+Revisions of every kind of step are compared with the second model too, unlocking before each step that's named. Each is also applied on condition and retried, and its preview's locks and minimum widths are compared with a search of every pair of bands. Reports between two scales are compared with looking up each of twelve values in both.

@@ -98,3 +98,12 @@ test "on an unchanged scale, a step is refused as ever" {
 test "a changed scale says so" {
   expect "{ChangedScale {}}" == "the scale has changed since the revision was previewed"
 }
+
+// This runs out of time if the condition becomes quadratic.
+test "a condition can compare two hundred thousand bands" {
+  count = 200_000
+  previewed_on = List.filled_by(count, i => Band { name: "{i}", low: i, high: i })
+  var scale = Bands.new(previewed_on)
+  _ = scale.revise_if_unchanged(previewed_on, [:lock_boundary(below: "{count - 1}")])
+  expect_changed(scale, previewed_on)
+}

@@ -72,3 +72,26 @@ test "the lists are written with their fields' names, and the report is written 
     == `{"locks_lost":[60],"locks_gained":[70],"min_widths":[{"name":"C","from":1,"to":20}]}`
   expect json.encode(preview.report) == `{"changed":[],"entered":[],"left":[]}`
 }
+
+// This runs out of time if finding the locks or the minimum widths becomes quadratic.
+test "a preview can list the locks and minimum widths of two hundred thousand bands" {
+  count = 200_000
+  scale = Bands.new(List.filled_by(count, i => {
+    Band { name: "{i}", low: 2 * i, high: 2 * i + 1, min_width: 2, is_low_locked: true }
+  }))
+
+  last = "{count - 1}"
+  top = 2 * count - 1
+  revision: List<Step> = [
+    :unlock_boundary(below: last),
+    :remove(name: last, into: "{count - 2}"),
+    :split(name: "{count - 2}", at: top, new_name: last, min_width: 1),
+    :lock_boundary(below: last),
+  ]
+  expect listed(scale, revision) == [
+    "lost {top - 1}",
+    "gained {top}",
+    "width {last}: 2 -> 1",
+    "changed {top - 1} to {top - 1}: {last} -> {count - 2}",
+  ]
+}

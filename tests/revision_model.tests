@@ -1,6 +1,8 @@
 // Compares revisions with the counting model, which is given the new steps here. A revision of
 // blindly drawn steps would seldom get past its first, so each is drawn to suit the bands by then.
-import bands { Band, Bands, Refusal, Step, compare }
+import bands {
+  Band, Bands, ChangedScale, ConstraintReport, RefusedStep, Refusal, Step, WidthChange, compare,
+}
 import ./calls { Call }
 import ./counting {
   bands_after, changes_from, position, reasons_to_refuse, room_for, without_locks,
@@ -115,6 +117,40 @@ fn expected_outcome(start: [Band], revision: [Step]) -> Outcome {
   if free is :stopped(_, _) { free } else { walk(start, revision, ignores_locks: false) }
 }
 
+fn locks(all: [Band]) -> List<Int> { all.filter(band => band.is_low_locked).map(band => band.low) }
+
+// Tries every pair of locks, and every pair of bands.
+fn expected_constraints(before: [Band], after: [Band]) -> ConstraintReport {
+  var min_widths = List<WidthChange>()
+  for now in after {
+    for was in before {
+      if was.name == now.name and was.min_width != now.min_width {
+        min_widths.push(WidthChange { name: now.name, from: was.min_width, to: now.min_width })
+      }
+    }
+  }
+
+  ConstraintReport {
+    locks_lost: locks(before).filter(place => not locks(after).has(place)).sorted(),
+    locks_gained: locks(after).filter(place => not locks(before).has(place)).sorted(),
+    min_widths,
+  }
+}
+
+// The revision is made on condition, and then retried.
+fn check_condition(start: Bands, revision: [Step]) {
+  var scale = copy start
+  preview = start.preview(revision)
+  expect scale.revise_if_unchanged(start.all, revision) == preview.report
+  if preview.scale == start {
+    expect scale.revise_if_unchanged(start.all, revision) == preview.report
+  } else {
+    expect scale.revise_if_unchanged(start.all, revision) fails ChangedScale {}
+  }
+
+  expect scale == preview.scale
+}
+
 // Once a lock has been blamed, this unlocks each one that's named, which has to end in success.
 fn check_revision(start: Bands, take revision: List<Step>) {
   var scale = copy start, has_unlocked = false
@@ -124,6 +160,8 @@ fn check_revision(start: Bands, take revision: List<Step>) {
       expect expected is :stopped(step, reasons)
         and step == refused.step
         and reasons.has(refused.refusal)
+      expect scale.revise_if_unchanged(start.all, revision) fails RefusedStep(same)
+        and same == refused
       expect scale == start
       expect start.preview(revision) fails refused
       :locked(name) = refused.refusal else {
@@ -141,6 +179,8 @@ fn check_revision(start: Bands, take revision: List<Step>) {
     expect report == compare(start, scale) and report.changed == changes_from(start.all, scale.all)
     preview = start.preview(revision)
     expect preview.report == report and preview.scale == scale
+    expect preview.constraints == expected_constraints(start.all, scale.all)
+    check_condition(start, revision)
     return
   }
 }
