@@ -61,7 +61,7 @@ A move, resize, insert, split or removal returns a list of `Change { low, high, 
 
 A lock is blamed only when unlocking would help. An edit that would be refused with every lock lifted gets the refusal that it would get then. If several locks are in the way, one is named at a time, and unlocking each as it's named ends in success.
 
-A `Change`, a `Band` and a list of either can be written as JSON, and the members have the fields' names. After `import json`, `json.encode(report)` gives text such as `[{"low":75,"high":76,"from":"C","to":"X"}]`. Save a scale with `json.encode(grades.all)`, and restore it with `Bands.new(json.decode<List<Band>>(saved))`. Reading a band fails if its `min_width` is below 1, and a missing `min_width` or `is_low_locked` takes its default. Numbers are written exactly, but some other readers, such as JavaScript's, round those of over 15 digits.
+A `Change`, a `Band` and a list of either can be written as JSON, and the members have the fields' names. After `import json`, `json.encode(report)` gives text such as `[{"low":75,"high":76,"from":"C","to":"X"}]`. Save a scale with `json.encode(grades.all)`, and restore it with `Bands.new(json.decode_strict<List<Band>>(saved))`. That refuses a member that a band doesn't have, and names it. Don't use `json.decode`, which skips one, and so would lose a lock that's misspelled. Reading a band fails if its `min_width` is below 1, and a missing `min_width` or `is_low_locked` takes its default. Numbers are written exactly, but some other readers, such as JavaScript's, round those of over 15 digits.
 
 `band_for` is a binary search. The other calls, and each step of a revision, take time in proportion to the number of bands. With a million bands, a lookup by value took under a microsecond, and an edit, a comparison or a revision of one step up to 0.3 seconds. A revision that meets a lock is run a second time, with locks ignored.
 
@@ -135,7 +135,7 @@ fn main() {
 | `:move_bottom(to: 50)` | `{"step":"move_bottom","to":50}` |
 | `:shift_boundaries(by: -3)` | `{"step":"shift_boundaries","by":-3}` |
 
-In JSON, a revision is an array of these, and a `min_width` that's left out is 1. Reading fails on an unknown kind of step, a missing value that has no default, such as `by`, or a `min_width` below 1. Read steps that were written by hand with `json.decode_strict`, since `json.decode` skips a member whose name is misspelled.
+In JSON, a revision is an array of these, and a `min_width` that's left out is 1. Reading fails on an unknown kind of step, a missing value that has no default, such as `by`, or a `min_width` below 1. Read steps with `json.decode_strict` too, since `json.decode` skips a member whose name is misspelled.
 
 The first eight steps are the calls of the same names. The others are only made in a revision:
 - `rename` keeps the band's limits, minimum width and lock. It's refused as `unknown_band`, or else `name_taken`. Giving a band its own name succeeds.
@@ -202,7 +202,7 @@ Of a revision:
 - They don't cover how long a call takes, or running out of memory.
 
 ## What's tested
-The defaults, the wording of the messages, the names in JSON, and the rejection in JSON of an unknown step, a missing value or a `min_width` below 1 are only tested. So is that unlocking before each step that's named ends in success. So is speed, by one move, one revision, one shift, one condition and one preview of locks and minimum widths, each through 200,000 bands. The timings above were measured by hand.
+The defaults, the wording of the messages, the names in JSON, and the rejection in JSON of an unknown step or member, a missing value or a `min_width` below 1 are only tested. So is that unlocking before each step that's named ends in success. So is speed, by one move, one revision, one shift, one condition and one preview of locks and minimum widths, each through 200,000 bands. The timings above were measured by hand.
 
 The tests also compare every kind of edit with two models, and accept only a refusal that's true. If it names a lock, they unlock each boundary as it's named, until the edit succeeds. Any other refusal has to be the same with no locks. Of the two models:
 - One searches all possible layouts of ten values. It starts from any layout of up to five bands, around zero and at both ends of Int.

@@ -53,6 +53,12 @@ pub proof fn constraints_read_back(constraints: ConstraintReport) {
   claim json.try_decode<ConstraintReport>(json.encode(constraints)) == constraints
 }
 
+// The strict reader, which README.md shows, refuses nothing that was saved.
+pub proof fn strict_reader_reads_back(all: List<Band>, revision: List<Step>) {
+  claim json.decode_strict<List<Band>>(json.encode(all)) == all
+  claim json.decode_strict<List<Step>>(json.encode(revision)) == revision
+}
+
 // Nobody could do better by hand. A *rival* is any layout of the bands, at their minimum widths or
 // more, that gives the limits that were asked for. It may break a lock or miss the range.
 // - If the rival is legal, the edit succeeds, gives those limits too, and shifts no boundary

@@ -1,17 +1,18 @@
 // A scale is restored from JSON that was edited by hand, in the way that README.md shows.
-import bands { Band, Bands }
+import bands { Band, Bands, Step }
 import json
 
 const readme: [u8] = embed "../README.md"
 
-fn restore(saved: Str) -> Bands { Bands.new(json.decode<List<Band>>(saved)) }
+fn restore(saved: Str) -> Bands { Bands.new(json.decode_strict<List<Band>>(saved)) }
 
 fn with_members(members: Str) -> Text {
   `[{"name":"F","low":0,"high":59},{"name":"D","low":60,"high":100` + members + `}]`
 }
 
-test "these tests restore a scale as README.md does" {
-  expect readme.contains("Bands.new(json.decode<List<Band>>(saved))")
+test "these tests restore a scale as README.md does, and it shows no other reader" {
+  expect readme.contains("Bands.new(json.decode_strict<List<Band>>(saved))")
+  expect not readme.contains("json.decode<") and not readme.contains("json.try_decode<")
 }
 
 test "a member that a band doesn't have is refused, by name" {
@@ -32,4 +33,11 @@ test "a lock and a minimum width that are spelled right are restored" {
 
 test "a lock and a minimum width may be left out" {
   expect restore(with_members("")).all.all(band => band.min_width == 1 and not band.is_low_locked)
+}
+
+test "a band in a step is read as strictly" {
+  band = `{"name":"E","low":60,"high":64,"is_locked":true}`
+  expect json.decode_strict<List<Step>>(
+    `[{"step":"insert_below","name":"D","band":` + band + `}]`
+  ) fails json.Error { path: "[0].band.is_locked", .. }
 }
