@@ -28,7 +28,7 @@ None.
 - A rename is refused as `unknown_band` before `name_taken`, and giving a band its own name succeeds. Later steps, and their refusals, use the new name.
 - A condition whose bands aren't a scale at all, such as an empty list or one that's out of order, is refused as a changed scale.
 - An edit is done exactly as asked, or refused. It never just goes as far as it can.
-- A lock holds a place, so it may pass to another band. The band on either side may be split, or give way to another, as long as the boundary stays where it is and no band crosses it. Removing a locked boundary counts as shifting it. Once E is inserted at the lock below D, unlocking below D succeeds and does nothing, and the lock stays below E.
+- A lock holds a place, so it may pass to another band. The band on either side may be split, or give way to another, as long as the boundary stays where it is and no band crosses it in that one edit or step. Several edits or steps together can put a name on the other side, with no unlock, and their reports show it. Removing a locked boundary counts as shifting it. Once E is inserted at the lock below D, unlocking below D succeeds and does nothing, and the lock stays below E.
 - If several locks are in the way, any one of them may be named, and unlocking each as it's named ends in success. In a revision, the unlock goes just before the step that's named.
 - Names are compared exactly, so "a" and "A" are different bands, and a name may be empty.
 - A move, a resize or a shift that changes nothing, including a move of an end, succeeds and reports nothing, even at a lock or an end of the range.

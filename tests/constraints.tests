@@ -1,7 +1,7 @@
 // What a preview says of locks and minimum widths.
 import bands { Band, Bands, ConstraintReport, Step }
 import json
-import ./revising { lines }
+import ./revising { layout, lines }
 import ./scales { three_grades }
 
 // All that the revision's preview lists, for whoever approves it.
@@ -43,6 +43,24 @@ test "a lock that's put back isn't listed" {
 test "a lock that passes to another band isn't listed" {
   insert = Step.insert_below(name: "D", band: Band { name: "E", low: 60, high: 64 })
   expect listed(three_grades(locked: ["D"]), [insert]) == ["changed 60 to 64: D -> E"]
+}
+
+test "several steps may put a name on the other side of a lock, and the report shows it" {
+  var scale = three_grades(locked: ["D"])
+  revision: List<Step> = [
+    :remove(name: "D", into: "C"),
+    :split(name: "F", at: 50, new_name: "D", min_width: 1),
+  ]
+  expect listed(scale, revision) == ["changed 50 to 59: F -> D", "changed 60 to 69: D -> C"]
+  _ = scale.revise(revision)
+  expect layout(scale) == "F 0-49, D 50-59, C 60-100"
+  expect scale.all.map(band => band.is_low_locked) == [false, false, true]
+}
+
+test "names may be swapped across a lock, and the report shows it" {
+  swap: List<Step> = [:rename("D", "x"), :rename("F", "D"), :rename("x", "F")]
+  expect listed(three_grades(locked: ["D"]), swap)
+    == ["changed 0 to 59: F -> D", "changed 60 to 69: D -> F"]
 }
 
 test "locks are listed lowest first" {
