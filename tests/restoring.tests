@@ -25,6 +25,12 @@ test "a member that a band doesn't have is refused, by name" {
     and "{error}".contains("min_widht")
 }
 
+test "the message for whoever edited the text names the member, even if it's like no other" {
+  member = each("is_locked", "min_widht", "color")
+  expect restore(with_members(`,"` + member + `":true`)) fails json.Error(error)
+    and error.public_message().contains("[1].{member}")
+}
+
 test "a lock and a minimum width that are spelled right are restored" {
   var scale = restore(with_members(`,"is_low_locked":true,"min_width":30`))
   expect scale.all[1] == Band { name: "D", low: 60, high: 100, min_width: 30, is_low_locked: true }
