@@ -67,6 +67,8 @@ A `Change`, a `Band` and a list of either can be written as JSON, and the member
 
 `band_for` is a binary search. The other calls, and each step of a revision, take time in proportion to the number of bands. With a million bands, a lookup by value took under a microsecond, and an edit, a comparison or a revision of one step up to 0.3 seconds. A revision that meets a lock is run a second time, with locks ignored.
 
+A report repeats the names in every stretch, so limit the length of names that come from strangers. The package sets no limit. Comparing one band that has a 10,000-byte name with 100,000 bands, and writing the report as JSON, took 1.9 GB, against under 25 MB with a 10-byte name.
+
 ## Revisions
 A revision is a `List<Step>`. Its steps are made in order, each by its own rules, on the scale that the steps before it left. If any is refused, nothing changes.
 
