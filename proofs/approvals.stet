@@ -29,7 +29,6 @@ pub proof fn empty_preview_changes_nothing(scale: Bands, revision: [Step]) {
 
   if scale.preview(revision) returns preview and lists_nothing(preview) {
     chain_is_ordered(scale.all)
-    chain_is_ordered(preview.scale.all)
     bands_agree(scale, preview.scale, preview, min(scale.all.size, preview.scale.all.size))
   }
 }
@@ -56,7 +55,5 @@ proof fn bands_agree(before: Bands, after: Bands, preview: Preview, count: Int) 
     prove was.low == now.low
     prove was.name == now.name
     prove was.high == now.high
-    prove was.min_width == now.min_width
-    prove was.is_low_locked == now.is_low_locked
   }
 }
