@@ -13,7 +13,7 @@ None.
 7. The reason that's given for refusing an edit or a list is true, and a lock that it names is in the way.
 8. An edit is refused as `locked` only if it would succeed with every lock lifted. Otherwise it gets the very refusal that it would get with no locks.
 9. A revision, a report, a preview's lists of locks and minimum widths, or a list of bands that's written as JSON reads back the same.
-10. A revision is made whole or not at all, just as its preview said, and leaves what its steps would leave one at a time.
+10. A revision is made whole or not at all, just as a preview on that same scale says, and leaves what its steps would leave one at a time.
 11. The report of a revision, or between two scales, has exactly the values that changed band, entered or left, each once, with the right names. Only names count, and each stretch is as long as it can be.
 12. A revision is refused as `locked` only if all of it would succeed with every lock ignored, even those that it sets. Then it names the first step that a lock stops. Otherwise it gets the very step and refusal that it would get with locks ignored.
 13. A shift that's made moves each boundary between two bands by just the amount given, and leaves the range as it was. Every band keeps its name, its place in the order and its minimum width.

@@ -63,7 +63,7 @@ A lock is blamed only when unlocking would help. An edit that would be refused w
 
 A lock holds a place, and not a name. No single edit or step takes a band across a lock, but several together can put a name on the other side, with no unlock. With F 0-59, D 60-69 and C 70-100, and the boundary below D locked, removing D into C and then splitting F at 50 as D leaves D at 50-59, and the lock below C. Renames can swap two names across a lock too. The report shows such a change, but a preview lists no lock as lost.
 
-A `Change`, a `Band` and a list of either can be written as JSON, and the members have the fields' names. After `import json`, `json.encode(report)` gives text such as `[{"low":75,"high":76,"from":"C","to":"X"}]`. Save a scale with `json.encode(grades.all)`, and restore it with `Bands.new(json.decode_strict<List<Band>>(saved))`. That refuses a member that a band doesn't have, with a `json.Error` that names it in its `path`, as in `[1].is_locked`. Show whoever edited the text `error.public_message()`, since `"{error}"` is meant for a log and may leave the name out. Don't use `json.decode`, which skips one, and so would lose a lock that's misspelled. Reading a band fails if its `min_width` is below 1, and a missing `min_width` or `is_low_locked` takes its default. Numbers are written exactly, but some other readers, such as JavaScript's, round those of over 15 digits.
+A `Change`, a `Band` and a list of either can be written as JSON, and the members have the fields' names. After `import json`, `json.encode(report)` gives text such as `[{"low":75,"high":76,"from":"C","to":"X"}]`. Save a scale with `json.encode(grades.all)`, and restore it with `Bands.new(json.decode_strict<List<Band>>(saved))`. That refuses a member that a band doesn't have, with a `json.Error` that names it in its `path`, as in `[1].is_locked`. Show whoever edited the text `error.public_message()`, since `"{error}"` is meant for a log and may leave the name out. Don't use `json.decode`, which skips such a member, and so would lose a lock that's misspelled. Reading a band fails if its `min_width` is below 1, and a missing `min_width` or `is_low_locked` takes its default. Numbers are written exactly, but some other readers, such as JavaScript's, round those of over 15 digits.
 
 `band_for` is a binary search. The other calls, and each step of a revision, take time in proportion to the number of bands. With a million bands, a lookup by value took under a microsecond, and an edit, a comparison or a revision of one step up to 0.3 seconds. A revision that meets a lock is run a second time, with locks ignored.
 
@@ -91,7 +91,7 @@ fn main() {
     :lock_boundary(below: "freight"),
   ]
 
-  // Look at it now. Once it's approved, save it with the bands that it was previewed on.
+  // Preview it for approval, and save it with the bands as they are at that moment.
   preview = rates.preview(revision)
   Console.print("up to {preview.scale.high}, from {rates.high}")
   // up to 29999, from 19999
@@ -100,7 +100,7 @@ fn main() {
   saved_steps = json.encode(revision)
   saved_bands = json.encode(rates.all)
 
-  // Apply it later, on condition that the scale is still the same.
+  // Once it's approved, apply it on condition that the scale is still the same.
   approved = json.decode_strict<List<Step>>(saved_steps)
   previewed_on = json.decode_strict<List<Band>>(saved_bands)
   report = rates.revise_if_unchanged(previewed_on, approved)
