@@ -1,3 +1,5 @@
+import ./tests/scales { three_grades }
+
 const lowest = Int.min_value()
 const highest = Int.max_value()
 
@@ -42,6 +44,13 @@ test "a name finds its limits" {
   scale = grades()
   expect scale.band_named("C") == band("C", 70, 79, 5)
   expect scale.band_named(each("c", "E", "")) is none
+}
+
+test "names are compared exactly, and one may be empty" {
+  var scale = Bands.new([band("a", 0, 4), band("A", 5, 9), band("", 10, 14)])
+  expect scale.band_for(12) == band("", 10, 14)
+  expect scale.band_named("") == band("", 10, 14)
+  expect scale.remove("A", into: "a") == [change(5, 9, "A", "a")]
 }
 
 test "a list that isn't a cover is rejected" {
@@ -223,6 +232,17 @@ test "a band can be inserted on either side of a lock, which stays in its place"
   expect locks(scale) == [60]
 }
 
+test "a lock that has passed to an inserted band is unlocked by that band's name" {
+  var scale = three_grades(locked: ["D"])
+  _ = scale.insert_below("D", band("E", 60, 64))
+  inserted = copy scale
+  scale.unlock_boundary(below: "D")
+  expect scale == inserted
+  expect scale.move_boundary(below: "E", to: 61) fails :locked("E")
+  scale.unlock_boundary(below: "E")
+  expect scale.move_boundary(below: "E", to: 61) == [change(60, 60, "E", "F")]
+}
+
 test "an insert that breaks a rule changes nothing" {
   var scale = grades_locked_below("D")
   expect scale.insert_below(
@@ -261,6 +281,15 @@ test "a band needs a neighbor to take its values" {
 
   var single = Bands.new([band("all", 0, 9)])
   expect single.remove("all", into: "all") fails :not_a_neighbor("all")
+}
+
+test "where two things are wrong, a name is blamed first, then a width, then an end" {
+  var scale = three_grades()
+  expect scale.split("D", 60, "C") fails :name_taken("C")
+  expect scale.remove("x", into: "y") fails :unknown_band("x")
+  expect scale.insert_below("x", band("C", 60, 64)) fails :unknown_band("x")
+  expect scale.resize("F", 5, 4) fails :too_narrow("F")
+  expect scale.resize("F", 5, 100) fails :range_end
 }
 
 test "a flaw names its band, however far into the list that is" {

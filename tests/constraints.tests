@@ -45,6 +45,35 @@ test "a lock that passes to another band isn't listed" {
   expect listed(three_grades(locked: ["D"]), [insert]) == ["changed 60 to 64: D -> E"]
 }
 
+test "an inserted band's own lock is gained, and then holds" {
+  var scale = three_grades()
+  insert = Step.insert_below("C", Band { name: "E", low: 65, high: 69, is_low_locked: true })
+  expect listed(scale, [insert]) == ["gained 65", "changed 65 to 69: D -> E"]
+  _ = scale.revise([insert])
+  expect scale.move_boundary(below: "E", to: 66) fails :locked("E")
+}
+
+test "a lock on the bottom passes to whichever band is then the lowest, and isn't listed" {
+  scale = three_grades(locked: ["F"])
+  removal = Step.remove(name: "F", into: "D")
+  expect listed(scale, [removal]) == ["changed 0 to 59: F -> D"]
+  expect scale.preview([removal]).scale.all[0]
+    == Band { name: "D", low: 0, high: 69, is_low_locked: true }
+
+  insert = Step.insert_below(name: "F", band: Band { name: "absent", low: 0, high: 0 })
+  expect listed(scale, [insert]) == ["changed 0 to 0: F -> absent"]
+  expect scale.preview([insert]).scale.all[..2] == [
+    Band { name: "absent", low: 0, high: 0, is_low_locked: true },
+    Band { name: "F", low: 1, high: 59, is_low_locked: false },
+  ]
+}
+
+test "a lock that's moved with the bottom is lost at one place and gained at another" {
+  revision: List<Step> = [:unlock_boundary("F"), :move_bottom(to: -10), :lock_boundary("F")]
+  expect listed(three_grades(locked: ["F"]), revision)
+    == ["lost 0", "gained -10", "entered -10 to -1: F"]
+}
+
 test "several steps may put a name on the other side of a lock, and the report shows it" {
   var scale = three_grades(locked: ["D"])
   revision: List<Step> = [

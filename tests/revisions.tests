@@ -1,4 +1,4 @@
-// Examples of revisions. Each starts afresh from the rate card, whose lock is below small.
+// Examples of revisions. Most start from the rate card, whose lock is below small.
 import bands { Band, Bands, RefusedStep, Refusal, Step, compare }
 import ./revising { layout, lines }
 import ./scales { heavier_bracket, rate_card }
@@ -170,6 +170,37 @@ test "the bottom moves either way" {
   _ = revised([:move_bottom(to: -5)], ["entered -5 to -1: letter"])
   expect_refused([:move_bottom(to: 51)], step: 1, :locked("small"))
   expect_refused([:move_bottom(to: Int.max_value())], step: 1, :no_room)
+}
+
+test "either end moves inward until every band has its minimum width, and no further" {
+  start = Bands.new([
+    Band { name: "F", low: 0, high: 59, min_width: 10 },
+    Band { name: "D", low: 60, high: 69, min_width: 5 },
+    Band { name: "C", low: 70, high: 100, min_width: 20 },
+  ])
+  raised = revising.revised(
+    start,
+    [:move_bottom(to: 66)],
+    [
+      "changed 66 to 69: D -> F",
+      "changed 70 to 75: C -> F",
+      "changed 76 to 80: C -> D",
+      "left 0 to 59: F",
+      "left 60 to 65: D",
+    ],
+  )
+  expect layout(raised) == "F 66-75, D 76-80, C 81-100"
+  expect layout(start.preview([:move_top(to: 34)]).scale) == "F 0-9, D 10-14, C 15-34"
+  revising.expect_refused(start, [:move_bottom(to: 67)], step: 1, :no_room)
+  revising.expect_refused(start, [:move_top(to: 33)], step: 1, :no_room)
+}
+
+test "the only band shrinks from either end to its minimum width, and no further" {
+  start = Bands.new([Band { name: "a", low: 0, high: 9, min_width: 3 }])
+  expect layout(revising.revised(start, [:move_top(to: 2)], ["left 3 to 9: a"])) == "a 0-2"
+  expect layout(revising.revised(start, [:move_bottom(to: 7)], ["left 0 to 6: a"])) == "a 7-9"
+  revising.expect_refused(start, [:move_top(to: 1)], step: 1, :no_room)
+  revising.expect_refused(start, [:move_bottom(to: each(8, 20))], step: 1, :no_room)
 }
 
 test "a lock below the lowest band holds the bottom, either way" {
