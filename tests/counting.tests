@@ -1,63 +1,63 @@
 // A model that adds up minimum widths, and so works for numbers of any size. It shares no code with
 // the package, and model.tests checks it against a search of all layouts.
-import bands { Band, Bands, Change, Refusal }
-import ./calls { Call, apply }
+import bands { Band, Bands, Change, Refusal, Step }
+import ./calls { apply }
 
 // Makes a call that has to be refused, for a reason that's true. If that's a lock, unlocking has to
 // help. If it isn't, the locks mustn't have made any difference.
-pub fn expect_refusal(edit scale: Bands, call: Call) {
-  reasons = reasons_to_refuse(scale.all, call)
-  _ = apply(edit scale, call) catch refusal {
+pub fn expect_refusal(edit scale: Bands, step: Step) {
+  reasons = reasons_to_refuse(scale.all, step)
+  _ = apply(edit scale, step) catch refusal {
     expect reasons.has(refusal)
     if refusal is :locked(name) {
       expect name != scale.all[0].name
-      expect_unlocking_helps(scale, call)
+      expect_unlocking_helps(scale, step)
     } else {
-      expect refusal_of(Bands.new(without_locks(scale.all)), call) == refusal
+      expect refusal_of(Bands.new(without_locks(scale.all)), step) == refusal
     }
 
     return
   }
 
-  panic("{call} wasn't refused")
+  panic("{step} wasn't refused")
 }
 
 // Unlocks each boundary as it's named, which has to end in success.
-fn expect_unlocking_helps(take scale: Bands, call: Call) {
-  while refusal_of(scale, call) is some(refusal) {
+fn expect_unlocking_helps(take scale: Bands, step: Step) {
+  while refusal_of(scale, step) is some(refusal) {
     :locked(name) = refusal else panic("a boundary was unlocked for nothing: {refusal}")
-    expect reasons_to_refuse(scale.all, call).has(refusal)
+    expect reasons_to_refuse(scale.all, step).has(refusal)
     scale.unlock_boundary(name)
   }
 }
 
-fn refusal_of(take scale: Bands, call: Call) -> Refusal? {
-  _ = apply(edit scale, call) catch refusal { return refusal }
+fn refusal_of(take scale: Bands, step: Step) -> Refusal? {
+  _ = apply(edit scale, step) catch refusal { return refusal }
   none
 }
 
 // Returns every reason that may be given, so the call has to succeed if there are none. A lock may
 // be blamed only if nothing else is in the way.
-pub fn reasons_to_refuse(all: [Band], call: Call) -> List<Refusal> {
-  reasons = true_reasons(without_locks(all), call)
-  if reasons.is_empty() { true_reasons(all, call) } else { reasons }
+pub fn reasons_to_refuse(all: [Band], step: Step) -> List<Refusal> {
+  reasons = true_reasons(without_locks(all), step)
+  if reasons.is_empty() { true_reasons(all, step) } else { reasons }
 }
 
 pub fn without_locks(all: [Band]) -> List<Band> {
   all.map(band => Band { ..band, is_low_locked: false })
 }
 
-fn true_reasons(all: [Band], call: Call) -> List<Refusal> {
+fn true_reasons(all: [Band], step: Step) -> List<Refusal> {
   var reasons = List<Refusal>()
-  if new_name_in(call) is some(name) and position(all, name) is not none {
+  if new_name_in(step) is some(name) and position(all, name) is not none {
     reasons.push(:name_taken(name))
   }
 
-  if call is :remove(_, into) and position(all, into) is none { reasons.push(:unknown_band(into)) }
-  i = position(all, name_in(call)) else return reasons + [Refusal.unknown_band(name_in(call))]
+  if step is :remove(_, into) and position(all, into) is none { reasons.push(:unknown_band(into)) }
+  i = position(all, name_in(step)) else return reasons + [Refusal.unknown_band(name_in(step))]
   was = all[i]
-  if placing_for(all, i, call) is some(placing) { reasons.append(placing.obstacles(all)) }
-  match call {
+  if placing_for(all, i, step) is some(placing) { reasons.append(placing.obstacles(all)) }
+  match step {
     :resize(name, low, _) if was.is_low_locked and low != was.low => reasons.push(:locked(name))
     :split(name, at, new_name, min_width) => {
       if i128(at) - was.low < was.min_width { reasons.push(:too_narrow(name)) }
@@ -78,12 +78,12 @@ fn true_reasons(all: [Band], call: Call) -> List<Refusal> {
 }
 
 // Returns the bands after a call that there's no reason to refuse.
-pub fn bands_after(all: [Band], call: Call) -> List<Band> {
-  i = position(all, name_in(call)) else panic("the call is refused")
+pub fn bands_after(all: [Band], step: Step) -> List<Band> {
+  i = position(all, name_in(step)) else panic("the call is refused")
   var locks = Set.of(all.filter(band => band.is_low_locked).map(band => band.low))
   var after = copy all
-  if placing_for(all, i, call) is some(placing) { after = placing.bands() }
-  match call {
+  if placing_for(all, i, step) is some(placing) { after = placing.bands() }
+  match step {
     :split(_, at, name, min_width) =>
       after.insert(i + 1, Band { name, low: at, high: 0, min_width })
     :insert_below(_, band) | :insert_above(_, band) => if band.is_low_locked { locks.add(band.low) }
@@ -92,9 +92,9 @@ pub fn bands_after(all: [Band], call: Call) -> List<Band> {
       after[heir].low = min(all[heir].low, all[i].low)
       after.remove(i)
     }
-    :lock(_) => locks.add(all[i].low)
-    :unlock(_) => locks.retain(low => low != all[i].low)
-    :move_boundary(_, _) | :resize(_, _, _) => {}
+    :lock_boundary(_) => locks.add(all[i].low)
+    :unlock_boundary(_) => locks.retain(low => low != all[i].low)
+    else => {}
   }
 
   // So far only the lows are right.
@@ -124,16 +124,17 @@ pub fn changes_from(before: [Band], after: [Band]) -> List<Change> {
 
 pub fn position(all: [Band], name: Str) -> Int? { all.find_where(band => band.name == name) }
 
-fn name_in(call: Call) -> Text {
-  match call {
+fn name_in(step: Step) -> Text {
+  match step {
     :move_boundary(name, _) | :resize(name, _, _) | :split(name, _, _, _) => name
     :insert_below(name, _) | :insert_above(name, _) | :remove(name, _) => name
-    :lock(name) | :unlock(name) => name
+    :lock_boundary(name) | :unlock_boundary(name) => name
+    else => panic("only a revision can make {step}")
   }
 }
 
-fn new_name_in(call: Call) -> Text? {
-  match call {
+fn new_name_in(step: Step) -> Text? {
+  match step {
     :split(_, _, name, _) => name
     :insert_below(_, band) | :insert_above(_, band) => band.name
     else => none
@@ -147,8 +148,8 @@ pub fn room_for(run: [Band]) -> i128 { run.sum(band => i128(band.min_width)) }
 type Placing { lower: List<Band>, low: i128, middle: Band?, end: i128, upper: List<Band> }
 
 // The call names the band at i. Returns none if it's a call that pushes nothing.
-fn placing_for(all: [Band], i: Int, call: Call) -> Placing? {
-  match call {
+fn placing_for(all: [Band], i: Int, step: Step) -> Placing? {
+  match step {
     :move_boundary(_, to) => Placing {
       lower: all[..i],
       low: to,

@@ -1,7 +1,7 @@
 // Compares the package with a model that keeps a name for each of ten values. The model doesn't
 // push. It tries every possible layout, and picks the nearest one that breaks no rule.
-import bands { Band, Bands, Change }
-import ./calls { Call, apply }
+import bands { Band, Bands, Change, Step }
+import ./calls { apply }
 import ./counting { bands_after, expect_refusal, reasons_to_refuse }
 
 const value_count = 10
@@ -24,15 +24,16 @@ type Count = Int where 0 <= it < value_count
 type StartBand { width: Count, spare: Count, is_low_locked: Bool } where width >= 1
 type Start { bands: List<StartBand> } where 1 <= bands.size <= 5
 
-type Edit =
+// A call as this model sees it. With so few names and values, generated ones often meet.
+type SmallCall =
   | move_boundary(Name, Value)
   | resize(Name, Value, Value)
   | split(Name, Value, Name, MinWidth)
   | insert_below(Name, NewBand)
   | insert_above(Name, NewBand)
   | remove(Name, Name)
-  | lock(Name)
-  | unlock(Name)
+  | lock_boundary(Name)
+  | unlock_boundary(Name)
 
 type Model { owners: List<Name>, min_widths: Map<Name, Int>, locks: Set<Int> }
 
@@ -111,9 +112,9 @@ fn Model.with_band(self, position: Int, band: NewBand) -> Model? {
 }
 
 // Returns none if the edit has to be refused.
-fn Model.after(self, step: Edit) -> Model? {
+fn Model.after(self, call: SmallCall) -> Model? {
   order = order_of(@owners)
-  match step {
+  match call {
     :move_boundary(name, to) => @nearest(order, owners => low_of(owners, name) == to)
     :resize(name, low, high) => @nearest(order, owners => spans(owners, name, low, high))
     :split(name, at, new_name, min_width) => {
@@ -132,8 +133,14 @@ fn Model.after(self, step: Edit) -> Model? {
       if ((try order.find(name)) - (try order.find(into))).abs() != 1 { return none }
       @with_owners(@owners.map(owner => if owner == name { into } else { owner }))
     }
-    :lock(name) => Model { ..self, locks: @locks.union(Set.of([try low_of(@owners, name)])) }
-    :unlock(name) => Model { ..self, locks: @locks.difference(Set.of([try low_of(@owners, name)])) }
+    :lock_boundary(name) => Model {
+      ..self,
+      locks: @locks.union(Set.of([try low_of(@owners, name)])),
+    }
+    :unlock_boundary(name) => Model {
+      ..self,
+      locks: @locks.difference(Set.of([try low_of(@owners, name)])),
+    }
   }
 }
 
@@ -184,7 +191,7 @@ fn NewBand.as_band(self, base: Int) -> Band? {
 }
 
 // Returns none for a value past an end of Int, which no caller could pass.
-fn Edit.as_call(self, base: Int) -> Call? {
+fn SmallCall.as_step(self, base: Int) -> Step? {
   match self {
     :move_boundary(name, to) => :move_boundary(name.name, try base.checked_add(to))
     :resize(name, low, high) =>
@@ -194,8 +201,8 @@ fn Edit.as_call(self, base: Int) -> Call? {
     :insert_below(name, band) => :insert_below(name.name, try band.as_band(base))
     :insert_above(name, band) => :insert_above(name.name, try band.as_band(base))
     :remove(name, into) => :remove(name.name, into.name)
-    :lock(name) => :lock(name.name)
-    :unlock(name) => :unlock(name.name)
+    :lock_boundary(name) => :lock_boundary(name.name)
+    :unlock_boundary(name) => :unlock_boundary(name.name)
   }
 }
 
@@ -223,18 +230,18 @@ fn Start.as_model(self) -> Model {
   model
 }
 
-fn check_edits(start: Model, steps: [Edit], base: Int) {
+fn check_edits(start: Model, calls: [SmallCall], base: Int) {
   var model = copy start
   var scale = Bands.new(model.as_bands(base))
-  for step in steps {
-    call = step.as_call(base) else continue
-    if model.after(step) is some(next) {
-      expect reasons_to_refuse(scale.all, call) == []
-      expect bands_after(scale.all, call) == next.as_bands(base)
-      expect apply(edit scale, call) == model.changes_to(next, base)
+  for call in calls {
+    step = call.as_step(base) else continue
+    if model.after(call) is some(next) {
+      expect reasons_to_refuse(scale.all, step) == []
+      expect bands_after(scale.all, step) == next.as_bands(base)
+      expect apply(edit scale, step) == model.changes_to(next, base)
       model = next
     } else {
-      expect_refusal(edit scale, call)
+      expect_refusal(edit scale, step)
     }
 
     expect scale.all == model.as_bands(base)
@@ -260,18 +267,22 @@ fn check_every_edit(start: Model, name: Name, base: Int) {
   }
 }
 
-test "any series of edits agrees with the model" (steps: List<Edit>) {
-  check_edits(four_bands(), steps, each(bases))
+test "any series of edits agrees with the model" (calls: List<SmallCall>) {
+  check_edits(four_bands(), calls, each(bases))
 }
 
-test "any series of edits agrees with the model, from any start" (start: Start, steps: List<Edit>) {
-  check_edits(start.as_model(), steps, each(bases))
+test "any series of edits agrees with the model, from any start" (
+  start: Start,
+  calls: List<SmallCall>,
+) {
+  check_edits(start.as_model(), calls, each(bases))
 }
 
 test "every edit of four bands agrees with the model, wherever the lock is" {
   set_time_limit(120s)
 
-  lock = Edit.lock(each(Name.all))  // No band is named e yet, so that one locks nothing.
+  // No band is named e yet, so that one locks nothing.
+  lock = SmallCall.lock_boundary(each(Name.all))
   check_edits(four_bands(), [lock], 0)
   check_every_edit(four_bands().after(lock) else four_bands(), each(Name.all), 0)
 }

@@ -3,43 +3,18 @@
 import bands {
   Band, Bands, ChangedScale, ConstraintReport, RefusedStep, Refusal, Step, WidthChange, compare,
 }
-import ./calls { Call }
 import ./counting {
   bands_after, changes_from, position, reasons_to_refuse, room_for, without_locks,
 }
-import ./wide { Pick, Spot, Start, nearest_int }
+import ./wide { DrawnCall, Pick, Spot, Start, nearest_int }
 
-// Returns none for a step that only a revision can make.
-fn as_call(step: Step) -> Call? {
-  match step {
-    :move_boundary(below, to) => :move_boundary(below, to)
-    :resize(name, low, high) => :resize(name, low, high)
-    :insert_below(name, band) => :insert_below(name, band)
-    :insert_above(name, band) => :insert_above(name, band)
-    :split(name, at, new_name, min_width) => :split(name, at, new_name, min_width)
-    :remove(name, into) => :remove(name, into)
-    :lock_boundary(below) => :lock(below)
-    :unlock_boundary(below) => :unlock(below)
-    :rename(_, _) | :move_top(_) | :move_bottom(_) | :shift_boundaries(_) => none
-  }
-}
-
-fn as_step(call: Call) -> Step {
-  match call {
-    :move_boundary(below, to) => :move_boundary(below, to)
-    :resize(name, low, high) => :resize(name, low, high)
-    :insert_below(name, band) => :insert_below(name, band)
-    :insert_above(name, band) => :insert_above(name, band)
-    :split(name, at, new_name, min_width) => :split(name, at, new_name, min_width)
-    :remove(name, into) => :remove(name, into)
-    :lock(below) => :lock_boundary(below)
-    :unlock(below) => :unlock_boundary(below)
-  }
+fn is_a_call(step: Step) -> Bool {
+  step is not (:rename(_, _) | :move_top(_) | :move_bottom(_) | :shift_boundaries(_))
 }
 
 // Every reason that may be given for refusing this step by itself.
 fn reasons_against(all: [Band], step: Step) -> List<Refusal> {
-  if as_call(step) is some(call) { return reasons_to_refuse(all, call) }
+  if is_a_call(step) { return reasons_to_refuse(all, step) }
   match step {
     :rename(name, _) if position(all, name) is none => return [:unknown_band(name)]
     :rename(name, new_name) if new_name != name and position(all, new_name) is not none =>
@@ -74,7 +49,7 @@ fn squeezed_by(all: [Band], by: Int) -> List<Refusal> {
 }
 
 fn after_step(all: [Band], step: Step) -> List<Band> {
-  if as_call(step) is some(call) { return bands_after(all, call) }
+  if is_a_call(step) { return bands_after(all, step) }
   var after = copy all
   for i, band in all {
     match step {
@@ -185,18 +160,18 @@ fn check_revision(start: Bands, take revision: List<Step>) {
   }
 }
 
-type Drawn =
-  | call(wide.Step)
-  | another_call(wide.Step)  // This makes today's eight kinds of step likelier.
+type DrawnStep =
+  | call(DrawnCall)
+  | another_call(DrawnCall)  // This makes the calls likelier, since they're of eight kinds.
   | rename(Pick, new_name: Pick)
   | move_top(Spot)
   | move_bottom(Spot)
   | shift(Pick, Spot)  // As far as takes this boundary to this spot.
 
 // A rename picks from the names that a start may have, so its name may be taken, or freed by then.
-fn Drawn.as_step(self, all: [Band], new_name: Str) -> Step {
+fn DrawnStep.as_step(self, all: [Band], new_name: Str) -> Step {
   match self {
-    :call(step) | :another_call(step) => as_step(step.as_call(all, new_name))
+    :call(call) | :another_call(call) => call.as_step(all, new_name)
     :rename(pick, name) => :rename(all[pick % all.size].name, "band {name}")
     :move_top(spot) => :move_top(spot.high(all, all.size - 1))
     :move_bottom(spot) => :move_bottom(spot.low(all, 0))
@@ -208,7 +183,7 @@ fn Drawn.as_step(self, all: [Band], new_name: Str) -> Step {
 }
 
 // Only a lock can stop the revision that this returns. `last` may be refused for any reason.
-fn revision_for(start: [Band], steps: [Drawn], last: Drawn?) -> List<Step> {
+fn revision_for(start: [Band], steps: [DrawnStep], last: DrawnStep?) -> List<Step> {
   var all = without_locks(start), revision = List<Step>()
   for number, drawn in steps {
     step = drawn.as_step(all, "new {number}")
@@ -221,7 +196,7 @@ fn revision_for(start: [Band], steps: [Drawn], last: Drawn?) -> List<Step> {
   revision
 }
 
-test "any revision agrees with the model" (start: Start, steps: List<Drawn>, last: Drawn?) {
+test "any revision agrees with the model" (start: Start, steps: List<DrawnStep>, last: DrawnStep?) {
   scale = Bands.new(start.as_bands())
   revision = revision_for(scale.all, steps, last)
   check_revision(scale, revision)
@@ -237,7 +212,7 @@ test "every move of an end that only just fits, or only just doesn't, agrees wit
   for pick in 0..=scale.all.size {
     for nudge in -1..=1 {
       spot = Spot.packed_against(pick, nudge)
-      for drawn in [Drawn.move_top(spot), Drawn.move_bottom(spot)] {
+      for drawn in [DrawnStep.move_top(spot), DrawnStep.move_bottom(spot)] {
         check_revision(scale, revision_for(scale.all, [], drawn))
       }
     }
@@ -248,7 +223,7 @@ test "every shift that only just fits, or only just doesn't, agrees with the mod
   scale = Bands.new(start.as_bands())
   count = scale.all.size
   for nudge in -1..=1 {
-    shifts: List<Drawn> = [
+    shifts: List<DrawnStep> = [
       :shift(1, :packed_against(0, nudge)),
       :shift(count - 1, :packed_against(count, nudge)),
       :shift(1, :unmoved(nudge)),

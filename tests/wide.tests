@@ -1,8 +1,8 @@
 // Compares the package with the counting model, on ranges and minimum widths too large to search.
 // A number that's drawn blindly from so many would never only just fit, so each is drawn near a
 // place where the answer changes.
-import bands { Band, Bands, Width }
-import ./calls { Call, apply }
+import bands { Band, Bands, Step, Width }
+import ./calls { apply }
 import ./counting { bands_after, changes_from, expect_refusal, reasons_to_refuse, room_for }
 
 const lowest = Int.min_value()
@@ -30,15 +30,16 @@ pub type Spot =
 
 type NewBand { low: Spot, high: Spot, fit: Fit, extra: Nudge, is_low_locked: Bool }
 
-pub type Step =
+// How to choose a call's arguments, from the bands as they are by then.
+pub type DrawnCall =
   | move_boundary(Pick, Spot)
   | resize(Pick, Spot, Spot)
   | split(Pick, Spot, Fit, Nudge)
   | insert_below(Pick, NewBand)
   | insert_above(Pick, NewBand)
   | remove(Pick, Bool)
-  | lock(Pick)
-  | unlock(Pick)
+  | lock_boundary(Pick)
+  | unlock_boundary(Pick)
 
 pub fn nearest_int(n: i128) -> Int { Int(max(i128(lowest), min(i128(highest), n))) }
 
@@ -114,15 +115,15 @@ fn NewBand.as_band(self, all: [Band], i: Int, name: Str) -> Band {
   }
 }
 
-fn Step.pick(self) -> Pick {
+fn DrawnCall.pick(self) -> Pick {
   match self {
     :move_boundary(pick, _) | :resize(pick, _, _) | :split(pick, _, _, _) => pick
     :insert_below(pick, _) | :insert_above(pick, _) | :remove(pick, _) => pick
-    :lock(pick) | :unlock(pick) => pick
+    :lock_boundary(pick) | :unlock_boundary(pick) => pick
   }
 }
 
-pub fn Step.as_call(self, all: [Band], new_name: Str) -> Call {
+pub fn DrawnCall.as_step(self, all: [Band], new_name: Str) -> Step {
   i = @pick() % all.size
   name = all[i].name
   match self {
@@ -136,20 +137,20 @@ pub fn Step.as_call(self, all: [Band], new_name: Str) -> Call {
     :insert_above(_, band) => :insert_above(name, band.as_band(all, i + 1, new_name))
     :remove(_, is_upward) =>
       :remove(name, all[(i + if is_upward { 1 } else { -1 }).floor_mod(all.size)].name)
-    :lock(_) => :lock(name)
-    :unlock(_) => :unlock(name)
+    :lock_boundary(_) => :lock_boundary(name)
+    :unlock_boundary(_) => :unlock_boundary(name)
   }
 }
 
-fn check_step(edit scale: Bands, step: Step, new_name: Str) {
+fn check_call(edit scale: Bands, call: DrawnCall, new_name: Str) {
   before = copy scale.all
-  call = step.as_call(before, new_name)
-  if reasons_to_refuse(before, call).is_empty() {
-    after = bands_after(before, call)
-    expect apply(edit scale, call) == changes_from(before, after)
+  step = call.as_step(before, new_name)
+  if reasons_to_refuse(before, step).is_empty() {
+    after = bands_after(before, step)
+    expect apply(edit scale, step) == changes_from(before, after)
     expect scale.all == after
   } else {
-    expect_refusal(edit scale, call)
+    expect_refusal(edit scale, step)
     expect scale.all == before
   }
 
@@ -158,9 +159,12 @@ fn check_step(edit scale: Bands, step: Step, new_name: Str) {
   }
 }
 
-test "any series of edits of wide bands agrees with the model" (start: Start, steps: List<Step>) {
+test "any series of edits of wide bands agrees with the model" (
+  start: Start,
+  calls: List<DrawnCall>,
+) {
   var scale = Bands.new(start.as_bands())
-  for number, step in steps { check_step(edit scale, step, "new {number}") }
+  for number, call in calls { check_call(edit scale, call, "new {number}") }
 }
 
 test "every edit of wide bands that only just fits, or only just doesn't, agrees with the model" (
@@ -177,15 +181,15 @@ test "every edit of wide bands that only just fits, or only just doesn't, agrees
   }
 
   for low in spots {
-    var steps: List<Step> = [:move_boundary(pick, low), :split(pick, low, fit, extra)]
+    var calls: List<DrawnCall> = [:move_boundary(pick, low), :split(pick, low, fit, extra)]
     for high in spots {
       band = NewBand { low, high, fit, extra, is_low_locked: false }
-      steps.extend([:resize(pick, low, high), :insert_below(pick, band), :insert_above(pick, band)])
+      calls.extend([:resize(pick, low, high), :insert_below(pick, band), :insert_above(pick, band)])
     }
 
-    for step in steps {
+    for call in calls {
       var edited = copy scale
-      check_step(edit edited, step, "new")
+      check_call(edit edited, call, "new")
     }
   }
 }
