@@ -1,5 +1,6 @@
-// Makes a step as a single call, so that a test can hand the same one to a model.
-import bands { Bands, Change, Step }
+// Makes a step as a single call, and checks a refusal against the counting model.
+import bands { Bands, Change, Refusal, Step }
+import ./counting { reasons_to_refuse, without_locks }
 
 // This calls the step's own method, and not `revise`, so that each method is tested by itself.
 pub fn apply(edit scale: Bands, step: Step) -> List<Change> {
@@ -17,4 +18,37 @@ pub fn apply(edit scale: Bands, step: Step) -> List<Change> {
   }
 
   []
+}
+
+// Makes a call that has to be refused, for a reason that's true. If that's a lock, unlocking has to
+// help. If it isn't, the locks mustn't have made any difference.
+pub fn expect_refusal(edit scale: Bands, step: Step) {
+  reasons = reasons_to_refuse(scale.all, step)
+  _ = apply(edit scale, step) catch refusal {
+    expect reasons.has(refusal)
+    if refusal is :locked(name) {
+      expect name != scale.all[0].name
+      expect_unlocking_helps(scale, step)
+    } else {
+      expect refusal_of(Bands.new(without_locks(scale.all)), step) == refusal
+    }
+
+    return
+  }
+
+  panic("{step} wasn't refused")
+}
+
+// Unlocks each boundary as it's named, which has to end in success.
+fn expect_unlocking_helps(take scale: Bands, step: Step) {
+  while refusal_of(scale, step) is some(refusal) {
+    :locked(name) = refusal else panic("a boundary was unlocked for nothing: {refusal}")
+    expect reasons_to_refuse(scale.all, step).has(refusal)
+    scale.unlock_boundary(name)
+  }
+}
+
+fn refusal_of(take scale: Bands, step: Step) -> Refusal? {
+  _ = apply(edit scale, step) catch refusal { return refusal }
+  none
 }

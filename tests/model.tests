@@ -1,8 +1,8 @@
 // Compares the package with a model that keeps a name for each of ten values. The model doesn't
 // push. It tries every possible layout, and picks the nearest one that breaks no rule.
 import bands { Band, Bands, Change, Step }
-import ./calls { apply }
-import ./counting { bands_after, expect_refusal, reasons_to_refuse }
+import ./calls { apply, expect_refusal }
+import ./counting { bands_after, reasons_to_refuse }
 
 const value_count = 10
 

@@ -1,116 +1,11 @@
-// Compares revisions with the counting model, which is given the new steps here. A revision of
-// blindly drawn steps would seldom get past its first, so each is drawn to suit the bands by then.
-import bands {
-  Band, Bands, ChangedScale, ConstraintReport, RefusedStep, Refusal, Step, WidthChange, compare,
-}
+// Compares revisions with the counting model. A revision of blindly drawn steps would seldom get
+// past its first, so each is drawn to suit the bands by then.
+import bands { Band, Bands, ChangedScale, RefusedStep, Step, compare }
 import ./counting {
-  bands_after, changes_from, position, reasons_to_refuse, room_for, without_locks,
+  bands_after, changes_from, expected_constraints, expected_outcome, reasons_to_refuse,
+  without_locks,
 }
 import ./wide { DrawnCall, Pick, Spot, Start, nearest_int }
-
-fn is_a_call(step: Step) -> Bool {
-  step is not (:rename(_, _) | :move_top(_) | :move_bottom(_) | :shift_boundaries(_))
-}
-
-// Every reason that may be given for refusing this step by itself.
-fn reasons_against(all: [Band], step: Step) -> List<Refusal> {
-  if is_a_call(step) { return reasons_to_refuse(all, step) }
-  match step {
-    :rename(name, _) if position(all, name) is none => return [:unknown_band(name)]
-    :rename(name, new_name) if new_name != name and position(all, new_name) is not none =>
-      return [:name_taken(new_name)]
-    :move_top(to) if i128(to) + 1 - all[0].low < room_for(all) => return [:no_room]
-    :move_bottom(to) if i128(all[all.size - 1].high) + 1 - to < room_for(all) => return [:no_room]
-    :shift_boundaries(by) => {
-      squeezed = squeezed_by(all, by)
-      if not squeezed.is_empty() { return squeezed }
-    }
-    else => {}
-  }
-
-  var reasons = List<Refusal>()
-  for i, band in after_step(all, step) {
-    if band.is_low_locked and band.low != all[i].low { reasons.push(:locked(band.name)) }
-  }
-
-  reasons
-}
-
-// Measures every band between its new boundaries, wherever they land.
-fn squeezed_by(all: [Band], by: Int) -> List<Refusal> {
-  var boundaries = all.map(band => i128(band.low) + by), reasons = List<Refusal>()
-  boundaries[0] = all[0].low
-  boundaries.push(i128(all[all.size - 1].high) + 1)
-  for i, band in all {
-    if boundaries[i + 1] - boundaries[i] < band.min_width { reasons.push(:too_narrow(band.name)) }
-  }
-
-  reasons
-}
-
-fn after_step(all: [Band], step: Step) -> List<Band> {
-  if is_a_call(step) { return bands_after(all, step) }
-  var after = copy all
-  for i, band in all {
-    match step {
-      :rename(name, new_name) if band.name == name => after[i].name = new_name
-      :move_top(to) => {
-        after[i].low = Int(min(i128(band.low), i128(to) + 1 - room_for(all[i..])))
-        after[i].high = to
-      }
-      :move_bottom(to) => after[i].low = if i == 0 {
-        to
-      } else {
-        Int(max(i128(band.low), to + room_for(all[..i])))
-      }
-      :shift_boundaries(by) if i > 0 => after[i].low += by
-      else => {}
-    }
-
-    if i > 0 { after[i - 1].high = after[i].low - 1 }
-  }
-
-  after
-}
-
-type Outcome = made(List<Band>) | stopped(step: Int, reasons: List<Refusal>)
-
-fn walk(start: [Band], revision: [Step], ignores_locks: Bool) -> Outcome {
-  var all = copy start
-  for i, step in revision {
-    if ignores_locks { all = without_locks(all) }
-    reasons = reasons_against(all, step)
-    if not reasons.is_empty() { return :stopped(i + 1, reasons) }
-    all = after_step(all, step)
-  }
-
-  :made(all)
-}
-
-fn expected_outcome(start: [Band], revision: [Step]) -> Outcome {
-  free = walk(start, revision, ignores_locks: true)
-  if free is :stopped(_, _) { free } else { walk(start, revision, ignores_locks: false) }
-}
-
-fn locks(all: [Band]) -> List<Int> { all.filter(band => band.is_low_locked).map(band => band.low) }
-
-// Tries every pair of locks, and every pair of bands.
-fn expected_constraints(before: [Band], after: [Band]) -> ConstraintReport {
-  var min_widths = List<WidthChange>()
-  for now in after {
-    for was in before {
-      if was.name == now.name and was.min_width != now.min_width {
-        min_widths.push(WidthChange { name: now.name, from: was.min_width, to: now.min_width })
-      }
-    }
-  }
-
-  ConstraintReport {
-    locks_lost: locks(before).filter(place => not locks(after).has(place)).sorted(),
-    locks_gained: locks(after).filter(place => not locks(before).has(place)).sorted(),
-    min_widths,
-  }
-}
 
 // The revision is made on condition, and then retried.
 fn check_condition(start: Bands, revision: [Step]) {
@@ -187,8 +82,8 @@ fn revision_for(start: [Band], steps: [DrawnStep], last: DrawnStep?) -> List<Ste
   var all = without_locks(start), revision = List<Step>()
   for number, drawn in steps {
     step = drawn.as_step(all, "new {number}")
-    if not reasons_against(all, step).is_empty() { continue }
-    all = without_locks(after_step(all, step))
+    if not reasons_to_refuse(all, step).is_empty() { continue }
+    all = without_locks(bands_after(all, step))
     revision.push(step)
   }
 

@@ -2,8 +2,8 @@
 // A number that's drawn blindly from so many would never only just fit, so each is drawn near a
 // place where the answer changes.
 import bands { Band, Bands, Step, Width }
-import ./calls { apply }
-import ./counting { bands_after, changes_from, expect_refusal, reasons_to_refuse, room_for }
+import ./calls { apply, expect_refusal }
+import ./counting { bands_after, changes_from, reasons_to_refuse, room_for }
 
 const lowest = Int.min_value()
 const highest = Int.max_value()
