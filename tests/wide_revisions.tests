@@ -5,7 +5,7 @@ import ./counting {
   bands_after, changes_from, expected_constraints, expected_outcome, reasons_to_refuse,
   without_locks,
 }
-import ./wide { DrawnCall, Pick, Spot, Start, nearest_int }
+import ./drawn { DrawnStep, Spot, Start }
 
 // The revision is made on condition, and then retried.
 fn check_condition(start: Bands, revision: [Step]) {
@@ -52,28 +52,6 @@ fn check_revision(start: Bands, take revision: List<Step>) {
     expect preview.constraints == expected_constraints(start.all, scale.all)
     check_condition(start, revision)
     return
-  }
-}
-
-type DrawnStep =
-  | call(DrawnCall)
-  | another_call(DrawnCall)  // This makes the calls likelier, since they're of eight kinds.
-  | rename(Pick, new_name: Pick)
-  | move_top(Spot)
-  | move_bottom(Spot)
-  | shift(Pick, Spot)  // As far as takes this boundary to this spot.
-
-// A rename picks from the names that a start may have, so its name may be taken, or freed by then.
-fn DrawnStep.as_step(self, all: [Band], new_name: Str) -> Step {
-  match self {
-    :call(call) | :another_call(call) => call.as_step(all, new_name)
-    :rename(pick, name) => :rename(all[pick % all.size].name, "band {name}")
-    :move_top(spot) => :move_top(spot.high(all, all.size - 1))
-    :move_bottom(spot) => :move_bottom(spot.low(all, 0))
-    :shift(pick, spot) => {
-      i = pick % all.size
-      :shift_boundaries(nearest_int(i128(spot.low(all, i)) - all[i].low))
-    }
   }
 }
 

@@ -1,22 +1,21 @@
-// Compares the package with the counting model, on ranges and minimum widths too large to search.
-// A number that's drawn blindly from so many would never only just fit, so each is drawn near a
-// place where the answer changes.
-import bands { Band, Bands, Step, Width }
-import ./calls { apply, expect_refusal }
-import ./counting { bands_after, changes_from, reasons_to_refuse, room_for }
+// The scales and steps that tests draw, on ranges and minimum widths too large to search. A number
+// that's drawn blindly from so many would never only just fit, so each is drawn near a place where
+// the answer changes.
+import bands { Band, Step, Width }
+import ./counting { room_for }
 
 const lowest = Int.min_value()
 const highest = Int.max_value()
 
 type Eighth = Int where 0 <= it <= 8
-type Nudge = Int where -1 <= it <= 1
+pub type Nudge = Int where -1 <= it <= 1
 
 // This chooses a band or a boundary, of those that there are.
 pub type Pick = Int where 0 <= it <= 7
 
 // An eighth of the way through Int is 2^61, so these include both of its ends, and zero.
 type Landmark { eighth: Eighth, nudge: Nudge }
-type Fit = one | half | all_but_one | all  // How much of a band's width is its minimum.
+pub type Fit = one | half | all_but_one | all  // How much of a band's width is its minimum.
 type StartBand { low: Landmark, fit: Fit, is_low_locked: Bool }
 
 pub type Start { bands: List<StartBand>, is_whole_int: Bool, high: Landmark }
@@ -28,7 +27,7 @@ pub type Spot =
   | packed_against(Pick, Nudge)  // The bands between here and this boundary are at their minimums.
   | unmoved(Nudge)
 
-type NewBand { low: Spot, high: Spot, fit: Fit, extra: Nudge, is_low_locked: Bool }
+pub data NewBand { low: Spot, high: Spot, fit: Fit, extra: Nudge, is_low_locked: Bool }
 
 // How to choose a call's arguments, from the bands as they are by then.
 pub type DrawnCall =
@@ -41,7 +40,16 @@ pub type DrawnCall =
   | lock_boundary(Pick)
   | unlock_boundary(Pick)
 
-pub fn nearest_int(n: i128) -> Int { Int(max(i128(lowest), min(i128(highest), n))) }
+// The same for any step of a revision.
+pub type DrawnStep =
+  | call(DrawnCall)
+  | another_call(DrawnCall)  // This makes the calls likelier, since they're of eight kinds.
+  | rename(Pick, new_name: Pick)
+  | move_top(Spot)
+  | move_bottom(Spot)
+  | shift(Pick, Spot)  // As far as takes this boundary to this spot.
+
+fn nearest_int(n: i128) -> Int { Int(max(i128(lowest), min(i128(highest), n))) }
 
 fn Landmark.value(self) -> Int { nearest_int(i128(lowest) + (i128(@eighth) << 61) + @nudge) }
 
@@ -100,8 +108,8 @@ fn Spot.boundary(self, all: [Band], i: Int) -> i128 {
   }
 }
 
-pub fn Spot.low(self, all: [Band], i: Int) -> Int { nearest_int(@boundary(all, i)) }
-pub fn Spot.high(self, all: [Band], i: Int) -> Int { nearest_int(@boundary(all, i + 1) - 1) }
+fn Spot.low(self, all: [Band], i: Int) -> Int { nearest_int(@boundary(all, i)) }
+fn Spot.high(self, all: [Band], i: Int) -> Int { nearest_int(@boundary(all, i + 1) - 1) }
 
 fn NewBand.as_band(self, all: [Band], i: Int, name: Str) -> Band {
   low = @low.low(all, i)
@@ -142,54 +150,16 @@ pub fn DrawnCall.as_step(self, all: [Band], new_name: Str) -> Step {
   }
 }
 
-fn check_call(edit scale: Bands, call: DrawnCall, new_name: Str) {
-  before = copy scale.all
-  step = call.as_step(before, new_name)
-  if reasons_to_refuse(before, step).is_empty() {
-    after = bands_after(before, step)
-    expect apply(edit scale, step) == changes_from(before, after)
-    expect scale.all == after
-  } else {
-    expect_refusal(edit scale, step)
-    expect scale.all == before
-  }
-
-  for band in scale.all {
-    expect scale.band_for(band.low) == band and scale.band_for(band.high) == band
-  }
-}
-
-test "any series of edits of wide bands agrees with the model" (
-  start: Start,
-  calls: List<DrawnCall>,
-) {
-  var scale = Bands.new(start.as_bands())
-  for number, call in calls { check_call(edit scale, call, "new {number}") }
-}
-
-test "every edit of wide bands that only just fits, or only just doesn't, agrees with the model" (
-  start: Start,
-  pick: Pick,
-  fit: Fit,
-  extra: Nudge,
-) {
-  set_time_limit(120s)
-  scale = Bands.new(start.as_bands())
-  var spots = List<Spot>()
-  for nudge in -1..=1 {
-    for j in 0..=scale.all.size { spots.push(:packed_against(j, nudge)) }
-  }
-
-  for low in spots {
-    var calls: List<DrawnCall> = [:move_boundary(pick, low), :split(pick, low, fit, extra)]
-    for high in spots {
-      band = NewBand { low, high, fit, extra, is_low_locked: false }
-      calls.extend([:resize(pick, low, high), :insert_below(pick, band), :insert_above(pick, band)])
-    }
-
-    for call in calls {
-      var edited = copy scale
-      check_call(edit edited, call, "new")
+// A rename picks from the names that a start may have, so its name may be taken, or freed by then.
+pub fn DrawnStep.as_step(self, all: [Band], new_name: Str) -> Step {
+  match self {
+    :call(call) | :another_call(call) => call.as_step(all, new_name)
+    :rename(pick, name) => :rename(all[pick % all.size].name, "band {name}")
+    :move_top(spot) => :move_top(spot.high(all, all.size - 1))
+    :move_bottom(spot) => :move_bottom(spot.low(all, 0))
+    :shift(pick, spot) => {
+      i = pick % all.size
+      :shift_boundaries(nearest_int(i128(spot.low(all, i)) - all[i].low))
     }
   }
 }
