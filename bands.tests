@@ -1,7 +1,5 @@
+import ./tests/helpers { highest, layout, locks, lowest }
 import ./tests/scales { three_grades }
-
-const lowest = Int.min_value()
-const highest = Int.max_value()
 
 fn band(name: Str, low: Int, high: Int, min_width: Width = 1) -> Band {
   Band { name, low, high, min_width }
@@ -21,14 +19,6 @@ fn grades_locked_below(name: Str) -> Bands {
   var scale = grades()
   scale.lock_boundary(name)
   scale
-}
-
-fn locks(scale: Bands) -> List<Int> {
-  scale.all.filter(band => band.is_low_locked).map(band => band.low)
-}
-
-fn layout(scale: Bands) -> Text {
-  scale.all.map(band => "{band.name} {band.low}-{band.high}").join(", ")
 }
 
 fn change(low: Int, high: Int, from: Str, to: Str) -> Change { Change { low, high, from, to } }
@@ -81,7 +71,7 @@ test "a band may hold just one value, and isn't locked, unless the caller says o
   var scale = Bands.new([Band { name: "a", low: 0, high: 1 }])
   expect scale.split("a", 1, "b") == [change(1, 1, "a", "b")]
   expect scale.all.map(band => band.min_width) == [1, 1]
-  expect locks(scale) == []
+  expect locks(scale.all) == []
 }
 
 test "a split needs room for both parts, and a new name" {
@@ -170,7 +160,7 @@ test "a band next to a lock can be split" {
   var scale = grades_locked_below("C")
   _ = scale.split("C", 75, "C+")
   _ = scale.split("D", 65, "D+")
-  expect locks(scale) == [70]
+  expect locks(scale.all) == [70]
 }
 
 test "only a band that's there can be moved, locked or unlocked" {
@@ -229,7 +219,7 @@ test "a band can be inserted on either side of a lock, which stays in its place"
   _ = scale.insert_below("D", band("D-", 60, 62))
   _ = scale.insert_above("F", band("E", 50, 59))
   expect layout(scale) == "F 0-49, E 50-59, D- 60-62, D 63-69, C 70-79, B 80-89, A 90-100"
-  expect locks(scale) == [60]
+  expect locks(scale.all) == [60]
 }
 
 test "a lock that has passed to an inserted band is unlocked by that band's name" {
@@ -270,7 +260,7 @@ test "a locked boundary outlives the band above it, but can't be removed" {
   expect scale.remove("D", into: "F") fails :locked("D")
   expect scale.remove("F", into: "D") fails :locked("D")
   expect scale.remove("D", into: "C") == [change(60, 69, "D", "C")]
-  expect locks(scale) == [60]
+  expect locks(scale.all) == [60]
 }
 
 test "a band needs a neighbor to take its values" {

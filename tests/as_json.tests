@@ -1,6 +1,7 @@
 // A caller writes revisions, reports and bands as JSON, with no record of their own.
 import bands { Band, Bands, Change, Report, Step }
 import json
+import ./helpers { highest, lowest }
 import ./scales { grades, heavier_bracket, rate_card }
 
 test "a report is written with its fields' names, and reads back equal" {
@@ -14,7 +15,7 @@ test "a report is written with its fields' names, and reads back equal" {
 }
 
 test "a band is written with its fields' names, and reads back equal" {
-  band = Band { name: "\"é\"\n", low: Int.min_value(), high: Int.max_value() }
+  band = Band { name: "\"é\"\n", low: lowest, high: highest }
   written = json.encode(band)
   expect written
     == `{"name":"\"é\"\n","low":-9223372036854775808,"high":9223372036854775807,`

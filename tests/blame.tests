@@ -1,5 +1,6 @@
 // A refusal names a lock only if unlocking would help.
 import bands { Band, Change }
+import ./helpers { layout }
 import ./scales { grades }
 
 test "a move blames a lock only if there's room behind it" {
@@ -42,8 +43,7 @@ test "unlocking each lock as it's named ends in success" {
 
   expect named.sorted() == ["C", "D"]
   _ = scale.move_boundary(below: "B", to: 12)
-  expect scale.all.map(band => "{band.name} {band.low}-{band.high}")
-    == ["F 0-9", "D 10-10", "C 11-11", "B 12-89", "A 90-100"]
+  expect layout(scale) == "F 0-9, D 10-10, C 11-11, B 12-89, A 90-100"
 }
 
 test "a lock on one side isn't blamed if there's no room on the other" {

@@ -1,8 +1,6 @@
 // The report between any two scales.
 import bands { Band, Bands, Change, Report, Stretch, compare }
-
-const lowest = Int.min_value()
-const highest = Int.max_value()
+import ./helpers { highest, lowest }
 
 fn scale_of(limits: [(Str, Int, Int)]) -> Bands {
   Bands.new(limits.map(((name, low, high)) => Band { name, low, high }))

@@ -1,7 +1,7 @@
 // What a preview says of locks and minimum widths.
 import bands { Band, Bands, ConstraintReport, Step }
 import json
-import ./revising { layout, lines }
+import ./helpers { layout, lines }
 import ./scales { three_grades }
 
 // All that the revision's preview lists, for whoever approves it.

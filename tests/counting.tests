@@ -2,6 +2,7 @@
 // works for numbers of any size. It shares no code with the package, and model.tests checks its
 // single calls against a search of all layouts.
 import bands { Band, Change, ConstraintReport, Refusal, Step, WidthChange }
+import ./helpers { locks }
 
 // Returns every reason that may be given, so the step has to succeed if there are none. A lock may
 // be blamed only if nothing else is in the way.
@@ -203,8 +204,6 @@ fn has_band(all: [Band], name: Str) -> Bool { all.any(band => band.name == name)
 fn position(all: [Band], name: Str) -> Int {
   all.find_where(band => band.name == name) else panic("no band is named {name}")
 }
-
-fn locks(all: [Band]) -> List<Int> { all.filter(band => band.is_low_locked).map(band => band.low) }
 
 pub fn without_locks(all: [Band]) -> List<Band> {
   all.map(band => Band { ..band, is_low_locked: false })

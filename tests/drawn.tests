@@ -3,9 +3,7 @@
 // the answer changes.
 import bands { Band, Step, Width }
 import ./counting { room_for }
-
-const lowest = Int.min_value()
-const highest = Int.max_value()
+import ./helpers { highest, lowest }
 
 type Eighth = Int where 0 <= it <= 8
 pub type Nudge = Int where -1 <= it <= 1

@@ -3,17 +3,12 @@
 import bands { Band, Bands, Change, Step }
 import ./calls { apply, expect_refusal }
 import ./counting { bands_after, reasons_to_refuse }
+import ./helpers { highest, lowest }
 
 const value_count = 10
 
 // Where the range begins: around zero, one short of each end of Int, and at each end.
-const bases: List<Int> = [
-  -4,
-  Int.min_value() + 1,
-  Int.max_value() - value_count,
-  Int.min_value(),
-  Int.max_value() - value_count + 1,
-]
+const bases: List<Int> = [-4, lowest + 1, highest - value_count, lowest, highest - value_count + 1]
 
 type Name = a | b | c | d | e
 type Value = Int where -1 <= it <= value_count  // This includes one past each end of the range.

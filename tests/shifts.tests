@@ -1,10 +1,7 @@
 // Examples of revisions that shift every boundary.
 import bands { Band, Bands, Step }
 import json
-import ./revising { expect_refused, layout, revised }
-
-const lowest = Int.min_value()
-const highest = Int.max_value()
+import ./helpers { expect_refused, highest, layout, lowest, revised }
 
 fn exam(locked: [Str] = []) -> Bands {
   var scale = Bands.new([
