@@ -1,24 +1,8 @@
 import ./tests/helpers { highest, layout, locks, lowest }
-import ./tests/scales { three_grades }
+import ./tests/scales { grades, many_bands, three_grades }
 
 fn band(name: Str, low: Int, high: Int, min_width: Width = 1) -> Band {
   Band { name, low, high, min_width }
-}
-
-fn grades() -> Bands {
-  Bands.new([
-    band("F", 0, 59, 10),
-    band("D", 60, 69, 5),
-    band("C", 70, 79, 5),
-    band("B", 80, 89, 5),
-    band("A", 90, 100, 5),
-  ])
-}
-
-fn grades_locked_below(name: Str) -> Bands {
-  var scale = grades()
-  scale.lock_boundary(name)
-  scale
 }
 
 fn change(low: Int, high: Int, from: Str, to: Str) -> Change { Change { low, high, from, to } }
@@ -134,7 +118,7 @@ test "a boundary can cross every Int" {
 }
 
 test "a locked boundary doesn't move until it's unlocked" {
-  var scale = grades_locked_below("C")
+  var scale = grades(locked: ["C"])
   expect scale.move_boundary(below: "C", to: each(69, 71)) fails :locked("C")
   expect scale.move_boundary(below: "C", to: 70) == []
   scale.unlock_boundary(below: "C")
@@ -142,22 +126,22 @@ test "a locked boundary doesn't move until it's unlocked" {
 }
 
 test "a push may reach a lock, but not shift it" {
-  var scale = grades_locked_below("C")
+  var scale = grades(locked: ["C"])
   expect scale.move_boundary(below: "A", to: 79) fails :locked("C")
   expect scale.move_boundary(below: "D", to: 66) fails :locked("C")
-  expect scale == grades_locked_below("C")
+  expect scale == grades(locked: ["C"])
   _ = scale.move_boundary(below: "A", to: 80)
   _ = scale.move_boundary(below: "D", to: 65)
   expect layout(scale) == "F 0-64, D 65-69, C 70-74, B 75-79, A 80-100"
 }
 
 test "one boundary can't take a locked one's place" {
-  var scale = grades_locked_below("C")
+  var scale = grades(locked: ["C"])
   expect scale.move_boundary(below: each("D", "B"), to: 70) fails :locked("C")
 }
 
 test "a band next to a lock can be split" {
-  var scale = grades_locked_below("C")
+  var scale = grades(locked: ["C"])
   _ = scale.split("C", 75, "C+")
   _ = scale.split("D", 65, "D+")
   expect locks(scale.all) == [70]
@@ -189,7 +173,7 @@ test "a band that shrinks or slides away leaves its values to its neighbors" {
 }
 
 test "a resize that's refused on one side changes nothing on the other" {
-  var scale = grades_locked_below("A")
+  var scale = grades(locked: ["A"])
   expect scale.resize("C", 63, 85) fails :locked("A")
   expect scale.resize("A", 91, 100) fails :locked("A")
   expect scale.resize("B", 75, 88) fails :locked("A")
@@ -197,7 +181,7 @@ test "a resize that's refused on one side changes nothing on the other" {
   expect scale.resize("C", 70, each(73, 69, lowest)) fails :too_narrow("C")
   expect scale.resize("F", each(-1, 1), 50) fails :range_end
   expect scale.resize("A", 90, each(99, 101, highest)) fails :range_end
-  expect scale == grades_locked_below("A")
+  expect scale == grades(locked: ["A"])
 }
 
 test "an inserted band takes from both of its neighbors" {
@@ -215,7 +199,7 @@ test "a band can be inserted at either end of the range" {
 }
 
 test "a band can be inserted on either side of a lock, which stays in its place" {
-  var scale = grades_locked_below("D")
+  var scale = grades(locked: ["D"])
   _ = scale.insert_below("D", band("D-", 60, 62))
   _ = scale.insert_above("F", band("E", 50, 59))
   expect layout(scale) == "F 0-49, E 50-59, D- 60-62, D 63-69, C 70-79, B 80-89, A 90-100"
@@ -234,7 +218,7 @@ test "a lock that has passed to an inserted band is unlocked by that band's name
 }
 
 test "an insert that breaks a rule changes nothing" {
-  var scale = grades_locked_below("D")
+  var scale = grades(locked: ["D"])
   expect scale.insert_below(
     "D",
     each(band("E", 58, 62), band("E", 50, 58), band("E", 61, 63)),
@@ -245,7 +229,7 @@ test "an insert that breaks a rule changes nothing" {
   expect scale.insert_below("D", band("A", 50, 59)) fails :name_taken("A")
   expect scale.insert_below("F", band("E", each(-1, 1), 5)) fails :range_end
   expect scale.insert_above("A", band("E", 98, each(99, 101))) fails :range_end
-  expect scale == grades_locked_below("D")
+  expect scale == grades(locked: ["D"])
 }
 
 test "a removed band's values go to the neighbor that's chosen" {
@@ -256,7 +240,7 @@ test "a removed band's values go to the neighbor that's chosen" {
 }
 
 test "a locked boundary outlives the band above it, but can't be removed" {
-  var scale = grades_locked_below("D")
+  var scale = grades(locked: ["D"])
   expect scale.remove("D", into: "F") fails :locked("D")
   expect scale.remove("F", into: "D") fails :locked("D")
   expect scale.remove("D", into: "C") == [change(60, 69, "D", "C")]
@@ -332,7 +316,7 @@ test "a flaw, a refusal and a change each say what they mean" {
 // or a lookup by value becomes linear.
 test "one move can push two hundred thousand bands" {
   count = 200_000
-  var scale = Bands.new(List.filled_by(count, i => band("{i}", 2 * i, 2 * i + 1)))
+  var scale = many_bands(count)
   expect scale.move_boundary(below: "1", to: count + 2) fails :no_room
   expect scale.move_boundary(below: "1", to: count + 1).size == count + count / 2 - 2
   for i in 1..count { expect scale.band_for(count + i)?.name == "{i}" }

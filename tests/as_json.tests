@@ -2,10 +2,10 @@
 import bands { Band, Bands, Change, Report, Step }
 import json
 import ./helpers { highest, lowest }
-import ./scales { grades, heavier_bracket, rate_card }
+import ./scales { heavier_bracket, loose_grades, rate_card }
 
 test "a report is written with its fields' names, and reads back equal" {
-  var scale = grades(locked: [])
+  var scale = loose_grades()
   report = scale.insert_above("C", Band { name: "X", low: 75, high: 76 })
   written = json.encode(report)
   expect written
@@ -24,7 +24,7 @@ test "a band is written with its fields' names, and reads back equal" {
 }
 
 test "a scale that's restored from JSON keeps its minimum widths and its locks" {
-  scale = grades(locked: ["D"])
+  scale = loose_grades(locked: ["D"])
   var restored = Bands.new(json.decode<List<Band>>(json.encode(scale.all)))
   expect restored.all == scale.all
   expect restored.band_named("F")?.min_width == 10

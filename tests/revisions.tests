@@ -1,7 +1,7 @@
 // Examples of revisions. Most start from the rate card, whose lock is below small.
 import bands { Band, Bands, RefusedStep, Step, compare }
 import ./helpers { expect_refused, highest, layout, lines, locks, lowest, revised }
-import ./scales { heavier_bracket, rate_card }
+import ./scales { heavier_bracket, many_bands, rate_card, three_grades }
 
 test "an empty revision succeeds" { expect revised(rate_card(), [], []) == rate_card() }
 
@@ -184,11 +184,7 @@ test "the bottom moves either way" {
 }
 
 test "either end moves inward until every band has its minimum width, and no further" {
-  start = Bands.new([
-    Band { name: "F", low: 0, high: 59, min_width: 10 },
-    Band { name: "D", low: 60, high: 69, min_width: 5 },
-    Band { name: "C", low: 70, high: 100, min_width: 20 },
-  ])
+  start = three_grades(min_widths: [10, 5, 20])
   raised = revised(
     start,
     [:move_bottom(to: 66)],
@@ -264,8 +260,7 @@ test "a refused step says which it was, and why" {
 // This runs out of time if a step or a comparison becomes quadratic.
 test "a revision can push two hundred thousand bands from each end" {
   count = 200_000
-  var scale =
-    Bands.new(List.filled_by(count, i => Band { name: "{i}", low: 2 * i, high: 2 * i + 1 }))
+  var scale = many_bands(count)
   scale.lock_boundary(below: "1")
   revision: List<Step> = [
     :rename(name: "0", new_name: "first"),

@@ -1,16 +1,35 @@
-// Scales for tests to start from.
-import bands { Band, Bands, Step }
+// Scales for tests to start from. `locked` names the bands that have a lock below them.
+import bands { Band, Bands, Step, Width }
 
-pub fn grades(locked: [Str]) -> Bands {
-  var scale = Bands.new([
-    Band { name: "F", low: 0, high: 59, min_width: 10 },
-    Band { name: "D", low: 60, high: 69 },
-    Band { name: "C", low: 70, high: 79 },
-    Band { name: "B", low: 80, high: 89 },
-    Band { name: "A", low: 90, high: 100 },
-  ])
+// F 0-59, D 60-69, C 70-79, B 80-89 and A 90-100. These three differ only in their minimum widths.
+pub fn grades(locked: [Str] = []) -> Bands { five_grades([10, 5, 5, 5, 5], locked) }
+pub fn loose_grades(locked: [Str] = []) -> Bands { five_grades([10, 1, 1, 1, 1], locked) }
+pub fn exam(locked: [Str] = []) -> Bands { five_grades([1, 5, 5, 5, 5], locked) }
+
+fn five_grades(min_widths: [Width], locked: [Str]) -> Bands {
+  limits = [("F", 0, 59), ("D", 60, 69), ("C", 70, 79), ("B", 80, 89), ("A", 90, 100)]
+  scale_with(limits, min_widths, locked)
+}
+
+// The pass mark is the boundary below D.
+pub fn three_grades(locked: [Str] = [], min_widths: [Width] = [1, 1, 1]) -> Bands {
+  scale_with([("F", 0, 59), ("D", 60, 69), ("C", 70, 100)], min_widths, locked)
+}
+
+fn scale_with(limits: [(Str, Int, Int)], min_widths: [Width], locked: [Str]) -> Bands {
+  var all = List<Band>()
+  for i, (name, low, high) in limits {
+    all.push(Band { name, low, high, min_width: min_widths[i] })
+  }
+
+  var scale = Bands.new(all)
   for name in locked { scale.lock_boundary(below: name) }
   scale
+}
+
+// Bands of two values each, from 0 up, that are named by their positions.
+pub fn many_bands(count: Size) -> Bands {
+  Bands.new(List.filled_by(count, i => Band { name: "{i}", low: 2 * i, high: 2 * i + 1 }))
 }
 
 // A rate card, by weight.
@@ -29,14 +48,3 @@ pub const heavier_bracket: List<Step> = [
   :split(name: "large", at: 20000, new_name: "freight", min_width: 1),
   :move_boundary(below: "medium", to: 2500),
 ]
-
-// The pass mark is the boundary below D.
-pub fn three_grades(locked: [Str] = []) -> Bands {
-  var scale = Bands.new([
-    Band { name: "F", low: 0, high: 59 },
-    Band { name: "D", low: 60, high: 69 },
-    Band { name: "C", low: 70, high: 100 },
-  ])
-  for name in locked { scale.lock_boundary(below: name) }
-  scale
-}

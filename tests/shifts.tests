@@ -2,18 +2,7 @@
 import bands { Band, Bands, Step }
 import json
 import ./helpers { expect_refused, highest, layout, lowest, revised }
-
-fn exam(locked: [Str] = []) -> Bands {
-  var scale = Bands.new([
-    Band { name: "F", low: 0, high: 59 },
-    Band { name: "D", low: 60, high: 69, min_width: 5 },
-    Band { name: "C", low: 70, high: 79, min_width: 5 },
-    Band { name: "B", low: 80, high: 89, min_width: 5 },
-    Band { name: "A", low: 90, high: 100, min_width: 5 },
-  ])
-  for name in locked { scale.lock_boundary(below: name) }
-  scale
-}
+import ./scales { exam, many_bands }
 
 // Two bands that cover every Int between them.
 fn ledger(credit_from: Int) -> Bands {
@@ -152,7 +141,6 @@ test "a shift blames a lock only if unlocking would help" {
 // This runs out of time if a shift becomes quadratic.
 test "two hundred thousand bands can be shifted" {
   count = 200_000
-  var scale =
-    Bands.new(List.filled_by(count, i => Band { name: "{i}", low: 2 * i, high: 2 * i + 1 }))
+  var scale = many_bands(count)
   expect scale.revise([shift(1)]).changed.size == count - 1
 }
