@@ -1,5 +1,5 @@
-import ./tests/helpers { highest, layout, locks, lowest }
-import ./tests/scales { grades, many_bands, three_grades }
+import ./tests/support/helpers { highest, layout, locks, lowest }
+import ./tests/support/scales { grades, many_bands, three_grades }
 
 fn band(name: Str, low: Int, high: Int, min_width: Width = 1) -> Band {
   Band { name, low, high, min_width }

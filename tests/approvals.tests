@@ -1,8 +1,8 @@
 // A revision is approved now and applied later, in the way that README.md shows.
 import bands { Band, Bands, ChangedScale, RefusedStep, Report, Step }
 import json
-import ./helpers { layout, lines }
-import ./scales { three_grades }
+import ./support/helpers { layout, lines }
+import ./support/scales { three_grades }
 
 const curve: List<Step> = [:shift_boundaries(by: -3)]
 

@@ -1,8 +1,8 @@
 // A caller writes revisions, reports and bands as JSON, with no record of their own.
 import bands { Band, Bands, Change, Report, Step }
 import json
-import ./helpers { highest, lowest }
-import ./scales { heavier_bracket, loose_grades, rate_card }
+import ./support/helpers { highest, lowest }
+import ./support/scales { heavier_bracket, loose_grades, rate_card }
 
 test "a report is written with its fields' names, and reads back equal" {
   var scale = loose_grades()

@@ -1,7 +1,7 @@
 // A refusal names a lock only if unlocking would help.
 import bands { Band, Change }
-import ./helpers { layout }
-import ./scales { loose_grades }
+import ./support/helpers { layout }
+import ./support/scales { loose_grades }
 
 test "a move blames a lock only if there's room behind it" {
   var scale = loose_grades(locked: ["D"])

@@ -1,6 +1,6 @@
 // The report between any two scales.
 import bands { Band, Bands, Change, Report, Stretch, compare }
-import ./helpers { highest, lowest }
+import ./support/helpers { highest, lowest }
 
 fn scale_of(limits: [(Str, Int, Int)]) -> Bands {
   Bands.new(limits.map(((name, low, high)) => Band { name, low, high }))

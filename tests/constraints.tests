@@ -1,8 +1,8 @@
 // What a preview says of locks and minimum widths.
 import bands { Band, Bands, ConstraintReport, Step }
 import json
-import ./helpers { layout, lines }
-import ./scales { three_grades }
+import ./support/helpers { layout, lines }
+import ./support/scales { three_grades }
 
 // All that the revision's preview lists, for whoever approves it.
 fn listed(scale: Bands, revision: [Step]) -> List<Text> {

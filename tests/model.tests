@@ -1,9 +1,9 @@
 // Compares the package with a model that keeps a name for each of ten values. The model doesn't
 // push. It tries every possible layout, and picks the nearest one that breaks no rule.
 import bands { Band, Bands, Change, Step }
-import ./calls { apply, expect_refusal }
-import ./counting { bands_after, reasons_to_refuse }
-import ./helpers { highest, lowest }
+import ./support/calls { apply, expect_refusal }
+import ./support/counting { bands_after, reasons_to_refuse }
+import ./support/helpers { highest, lowest }
 
 const value_count = 10
 

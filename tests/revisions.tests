@@ -1,7 +1,7 @@
 // Examples of revisions. Most start from the rate card, whose lock is below small.
 import bands { Band, Bands, RefusedStep, Step, compare }
-import ./helpers { expect_refused, highest, layout, lines, locks, lowest, revised }
-import ./scales { heavier_bracket, many_bands, rate_card, three_grades }
+import ./support/helpers { expect_refused, highest, layout, lines, locks, lowest, revised }
+import ./support/scales { heavier_bracket, many_bands, rate_card, three_grades }
 
 test "an empty revision succeeds" { expect revised(rate_card(), [], []) == rate_card() }
 

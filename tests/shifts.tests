@@ -1,8 +1,8 @@
 // Examples of revisions that shift every boundary.
 import bands { Band, Bands, Step }
 import json
-import ./helpers { expect_refused, highest, layout, lowest, revised }
-import ./scales { exam, many_bands }
+import ./support/helpers { expect_refused, highest, layout, lowest, revised }
+import ./support/scales { exam, many_bands }
 
 // Two bands that cover every Int between them.
 fn ledger(credit_from: Int) -> Bands {

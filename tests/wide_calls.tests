@@ -1,8 +1,8 @@
 // Compares single calls with the counting model, on ranges as wide as all of Int.
 import bands { Bands }
-import ./calls { apply, expect_refusal }
-import ./counting { bands_after, changes_from, reasons_to_refuse }
-import ./drawn { DrawnCall, Fit, NewBand, Nudge, Pick, Spot, Start }
+import ./support/calls { apply, expect_refusal }
+import ./support/counting { bands_after, changes_from, reasons_to_refuse }
+import ./support/drawn { DrawnCall, Fit, NewBand, Nudge, Pick, Spot, Start }
 
 fn check_call(edit scale: Bands, call: DrawnCall, new_name: Str) {
   before = copy scale.all

@@ -1,11 +1,11 @@
 // Compares revisions with the counting model. A revision of blindly drawn steps would seldom get
 // past its first, so each is drawn to suit the bands by then.
 import bands { Band, Bands, ChangedScale, RefusedStep, Step, compare }
-import ./counting {
+import ./support/counting {
   bands_after, changes_from, expected_constraints, expected_outcome, reasons_to_refuse,
   without_locks,
 }
-import ./drawn { DrawnStep, Spot, Start }
+import ./support/drawn { DrawnStep, Spot, Start }
 
 // The revision is made on condition, and then retried.
 fn check_condition(start: Bands, revision: [Step]) {
