@@ -2,7 +2,7 @@
 // An edit has to give the first reason that's true, in the order that's written here, where a lock
 // always comes last. If there are several locks in the way, or several flaws, any of them will do.
 
-import ./band as model { Band, with_lock_passed }
+import ./band { Band, with_lock_passed }
 import ./bands { Bands, Flaw, Refusal }
 import ./pushing { has_room_above, has_room_below, room_for }
 

@@ -3,21 +3,6 @@
 
 part of bands
 
-// Why a revision was refused. Steps are counted from 1. A revision is refused as `locked` only if
-// all of it would succeed with locks ignored. Otherwise it gets the refusal that it would get then.
-pub data RefusedStep { step: Int, refusal: Refusal }
-
-RefusedStep is Shown {
-  fn text(self) -> Text { "step {@step}: {@refusal}" }
-}
-
-// The scale isn't the one that the revision was previewed on, so none of its steps was tried.
-pub data ChangedScale {}
-
-ChangedScale is Shown {
-  fn text(self) -> Text { "the scale has changed since the revision was previewed" }
-}
-
 // What a revision would do. If every list in both reports is empty, it would change nothing.
 pub data Preview { report: Report, constraints: ConstraintReport, scale: Bands }
 

@@ -1,5 +1,5 @@
 // What each step has to do. Only claims use these definitions. For a step that's one of the calls
-// in bands.stet, they repeat what that call claims.
+// in editing.stet, they repeat what that call claims.
 
 part of bands
 
