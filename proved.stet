@@ -12,12 +12,11 @@ import ./band {
 }
 import ./bands {
   Bands, Change, ConstraintReport, Outcome, Preview, Refusal, Report, Step, Stretch, Width, is_made,
-  is_safe_edit, one_at_a_time, outcome_of, stops_step,
+  is_safe_edit, one_at_a_time, outcome_of, stops_above, stops_below, stops_insert, stops_step,
 }
 import ./constraints { are_exact_constraints }
 import ./report { is_exact_comparison }
 import ./pushing { is_pushed_down, is_pushed_up, room_for }
-import ./reasons { stops_above, stops_below, stops_insert }
 
 // Someone who reclassifies only the reported stretches, after any edit, misses no value, touches
 // none in vain, and puts each in the band that a lookup would find.

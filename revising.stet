@@ -89,6 +89,18 @@ fn Bands.after_steps(self, revision: [Step], ignores_locks: Bool) -> Bands fails
   scale
 }
 
+// The steps after a refused one make no difference.
+proof fn refusal_is_final(start: Bands, revision: [Step], count: Int, ignores_locks: Bool) {
+  require 0 <= count <= revision.size
+
+  spec so_far = one_at_a_time(start, revision[..count], ignores_locks)
+  claim if so_far is :refused(_, _) { one_at_a_time(start, revision, ignores_locks) == so_far }
+
+  if count < revision.size {
+    refusal_is_final(start, revision[..revision.size - 1], count, ignores_locks)
+  }
+}
+
 internal fn Bands.after(take self, step: Step) -> Bands fails Refusal {
   claim succeeds == (old self).allows(step)
   claim if fails refusal { stops_step(refusal, old self, step) }

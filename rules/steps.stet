@@ -1,5 +1,6 @@
-// What each step has to do. Only claims use these definitions. For a step that's one of the calls
-// in editing.stet, they repeat what that call claims.
+// What each step and revision in revising.stet has to do. Only claims use these definitions. For a
+// step that's one of the calls in editing.stet, they repeat what that call claims. That's on
+// purpose, so that one slip can't change both.
 
 part of bands
 
@@ -145,16 +146,4 @@ internal spec fn outcome_of(scale: Bands, step: Step, number: Int) -> Outcome {
   if scale.after(step) returns next { return :made(next) }
   if scale.after(step) fails refusal { return :refused(number, refusal) }
   :unfinished
-}
-
-// The steps after a refused one make no difference.
-proof fn refusal_is_final(start: Bands, revision: [Step], count: Int, ignores_locks: Bool) {
-  require 0 <= count <= revision.size
-
-  spec so_far = one_at_a_time(start, revision[..count], ignores_locks)
-  claim if so_far is :refused(_, _) { one_at_a_time(start, revision, ignores_locks) == so_far }
-
-  if count < revision.size {
-    refusal_is_final(start, revision[..revision.size - 1], count, ignores_locks)
-  }
 }

@@ -2,11 +2,9 @@
 // An edit has to give the first reason that's true, in the order that's written here, where a lock
 // always comes last. If there are several locks in the way, or several flaws, any of them will do.
 
-import ./band { Band, with_lock_passed }
-import ./bands { Bands, Flaw, Refusal }
-import ./pushing { has_room_above, has_room_below, room_for }
+part of bands
 
-pub spec fn is_flaw_of(flaw: Flaw, all: [Band]) -> Bool {
+spec fn is_flaw_of(flaw: Flaw, all: [Band]) -> Bool {
   match flaw {
     :no_bands => all.size == 0
     :too_narrow(name) => any band in all { band.name == name and is_too_narrow(band) }
@@ -20,7 +18,7 @@ pub spec fn is_flaw_of(flaw: Flaw, all: [Band]) -> Bool {
   }
 }
 
-pub spec fn stops_split(
+spec fn stops_split(
   refusal: Refusal,
   all: [Band],
   name: Str,
@@ -40,7 +38,7 @@ pub spec fn stops_split(
   }
 }
 
-pub spec fn stops_removal(refusal: Refusal, all: [Band], name: Str, into: Str) -> Bool {
+spec fn stops_removal(refusal: Refusal, all: [Band], name: Str, into: Str) -> Bool {
   if not has_name(all, name) { return is_unknown(refusal, all, name) }
   if not has_name(all, into) { return is_unknown(refusal, all, into) }
   match refusal {
@@ -53,7 +51,7 @@ pub spec fn stops_removal(refusal: Refusal, all: [Band], name: Str, into: Str) -
   }
 }
 
-pub spec fn stops_move(refusal: Refusal, all: [Band], below: Str, to: Int) -> Bool {
+spec fn stops_move(refusal: Refusal, all: [Band], below: Str, to: Int) -> Bool {
   is_unknown(refusal, all, below) or any i, band in all {
     band.name == below
       and if i == 0 and to != band.low {
@@ -64,7 +62,7 @@ pub spec fn stops_move(refusal: Refusal, all: [Band], below: Str, to: Int) -> Bo
   }
 }
 
-pub spec fn stops_resize(refusal: Refusal, scale: Bands, name: Str, low: Int, high: Int) -> Bool {
+spec fn stops_resize(refusal: Refusal, scale: Bands, name: Str, low: Int, high: Int) -> Bool {
   all = scale.all
   is_unknown(refusal, all, name) or any i, was in all {
     band = Band { ..was, low, high }
@@ -76,20 +74,20 @@ pub spec fn stops_resize(refusal: Refusal, scale: Bands, name: Str, low: Int, hi
   }
 }
 
-pub spec fn stops_rename(refusal: Refusal, all: [Band], name: Str, new_name: Str) -> Bool {
+spec fn stops_rename(refusal: Refusal, all: [Band], name: Str, new_name: Str) -> Bool {
   if not has_name(all, name) { return is_unknown(refusal, all, name) }
   new_name != name and is_taken(refusal, all, new_name)
 }
 
-pub spec fn stops_top(refusal: Refusal, all: [Band], to: Int) -> Bool {
+spec fn stops_top(refusal: Refusal, all: [Band], to: Int) -> Bool {
   if has_room_below(all, to + 1) { stops_below(refusal, all, to + 1) } else { refusal is :no_room }
 }
 
-pub spec fn stops_bottom(refusal: Refusal, all: [Band], to: Int) -> Bool {
+spec fn stops_bottom(refusal: Refusal, all: [Band], to: Int) -> Bool {
   if has_room_above(all, to) { stops_above(refusal, all, to) } else { refusal is :no_room }
 }
 
-pub spec fn stops_shift(refusal: Refusal, all: [Band], by: Int) -> Bool {
+spec fn stops_shift(refusal: Refusal, all: [Band], by: Int) -> Bool {
   match refusal {
     :too_narrow(name) => any i, band in all { band.name == name and is_squeezed(all, i, by) }
     :locked(name) => by != 0
@@ -99,7 +97,7 @@ pub spec fn stops_shift(refusal: Refusal, all: [Band], by: Int) -> Bool {
   }
 }
 
-pub spec fn has_room_to_shift(all: [Band], by: Int) -> Bool {
+spec fn has_room_to_shift(all: [Band], by: Int) -> Bool {
   every i in 0..all.size { not is_squeezed(all, i, by) }
 }
 
@@ -112,14 +110,14 @@ spec fn is_squeezed(all: [Band], i: Int, by: Int) -> Bool {
 }
 
 // The new band would have i bands below it.
-pub spec fn stops_insert(refusal: Refusal, scale: Bands, i: Int, band: Band) -> Bool {
+internal spec fn stops_insert(refusal: Refusal, scale: Bands, i: Int, band: Band) -> Bool {
   if not (0 <= i <= scale.all.size) { return false }
   if has_name(scale.all, band.name) { return is_taken(refusal, scale.all, band.name) }
   (added, upper) = with_lock_passed(band, scale.all[i..])
   stops_placing(refusal, scale, scale.all[..i], added, upper)
 }
 
-pub spec fn stops_placing(
+spec fn stops_placing(
   refusal: Refusal,
   scale: Bands,
   lower: [Band],
@@ -150,7 +148,7 @@ spec fn stops_pushing(refusal: Refusal, lower: [Band], low: Int, end: Int, upper
 }
 
 // The run can't begin at the boundary, because of this lock or the top of the range.
-pub spec fn stops_above(refusal: Refusal, run: [Band], boundary: Int) -> Bool {
+internal spec fn stops_above(refusal: Refusal, run: [Band], boundary: Int) -> Bool {
   match refusal {
     :locked(name) => any i, band in run {
       band.name == name
@@ -163,7 +161,7 @@ pub spec fn stops_above(refusal: Refusal, run: [Band], boundary: Int) -> Bool {
 }
 
 // The run can't end just below the boundary, because of this lock or the bottom of the range.
-pub spec fn stops_below(refusal: Refusal, run: [Band], boundary: Int) -> Bool {
+internal spec fn stops_below(refusal: Refusal, run: [Band], boundary: Int) -> Bool {
   match refusal {
     :locked(name) => any i, band in run {
       band.name == name and band.is_low_locked and boundary - room_for(run[i..]) < band.low
@@ -173,7 +171,7 @@ pub spec fn stops_below(refusal: Refusal, run: [Band], boundary: Int) -> Bool {
   }
 }
 
-pub spec fn is_unknown(refusal: Refusal, all: [Band], name: Str) -> Bool {
+spec fn is_unknown(refusal: Refusal, all: [Band], name: Str) -> Bool {
   refusal is :unknown_band(unknown) and unknown == name and not has_name(all, name)
 }
 
@@ -181,14 +179,14 @@ spec fn is_taken(refusal: Refusal, all: [Band], name: Str) -> Bool {
   refusal is :name_taken(taken) and taken == name and has_name(all, name)
 }
 
-pub spec fn has_name(all: [Band], name: Str) -> Bool {
+spec fn has_name(all: [Band], name: Str) -> Bool {
   any band in all { band.name == name }
 }
 
 spec fn is_too_narrow(band: Band) -> Bool { band.high - band.low + 1 < band.min_width }
 
 // The boundary below the band at i separates these two bands.
-pub spec fn is_between(all: [Band], i: Int, one: Str, other: Str) -> Bool {
+spec fn is_between(all: [Band], i: Int, one: Str, other: Str) -> Bool {
   0 < i < all.size
     and (all[i - 1].name == one and all[i].name == other
       or all[i - 1].name == other and all[i].name == one)
