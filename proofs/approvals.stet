@@ -38,6 +38,8 @@ spec fn lists_nothing(preview: Preview) -> Bool {
     and preview.constraints == ConstraintReport { locks_lost: [], locks_gained: [], min_widths: [] }
 }
 
+// Lemmas.
+
 // The two scales begin together, and each band ends where the other scale's does.
 proof fn bands_agree(before: Bands, after: Bands, preview: Preview, count: Int) {
   require lists_nothing(preview) and is_exact_comparison(preview.report, before.all, after.all)

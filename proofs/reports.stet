@@ -1,6 +1,21 @@
-// What the report of a revision or a comparison means for one stored value, in terms of lookups.
+// What an edit's changes, or the report of a revision or a comparison, mean for one stored value,
+// in terms of lookups.
 
 part of proved
+
+// Someone who reclassifies only the reported stretches, after any edit, misses no value, touches
+// none in vain, and puts each in the band that a lookup would find.
+pub proof fn reclassifying_is_enough(before: Bands, after: Bands, report: [Change], value: Int) {
+  require before.low == after.low and before.high == after.high
+  require is_safe_edit(before.all, after.all, report)
+  claim (before.band_for(value)?.name != after.band_for(value)?.name)
+    == any change in report { change.low <= value <= change.high }
+  claim every change in report {
+    if change.low <= value <= change.high {
+      before.band_for(value)?.name == change.from and after.band_for(value)?.name == change.to
+    }
+  }
+}
 
 // Someone who acts on the report misses no value, touches none in vain, and has the right names.
 pub proof fn report_tells_of_each_value(before: Bands, after: Bands, report: Report, value: Int) {

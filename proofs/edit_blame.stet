@@ -1,18 +1,8 @@
 // Nobody is sent to unlock a boundary for nothing. Each of these laws makes one edit twice, of a
-// scale and of the same scale with every lock lifted, and compares the two answers.
+// scale and of the same scale with every lock lifted, and claims that the two answers are
+// fair, as `is_fair` defines it.
 
 part of proved
-
-// An edit that's refused with no locks gets that very refusal with them. Any other is refused only
-// for a boundary that's locked, and isn't the bottom of the range. Unlocking that one leaves fewer
-// locks and the same free scale, so unlocking each as it's named ends in success.
-fn is_fair(with_locks: Refusal?, without_locks: Refusal?, scale: Bands) -> Bool {
-  if with_locks is some(:locked(name)) {
-    without_locks is none and scale.all[1..].any(band => band.name == name and band.is_low_locked)
-  } else {
-    with_locks == without_locks
-  }
-}
 
 pub fn move_blames_fairly(edit scale: Bands, edit free: Bands, below: Str, to: Int) -> Bool {
   proved require is_without_locks(free.all, scale.all)
@@ -78,10 +68,23 @@ pub fn removal_blames_fairly(edit scale: Bands, edit free: Bands, name: Str, int
   is_fair(with_locks, refusal_of(() => free.remove(name, into)), scale)
 }
 
+// An edit that's refused with no locks gets that very refusal with them. Any other is refused only
+// for a boundary that's locked, and isn't the bottom of the range. Unlocking that one leaves fewer
+// locks and the same free scale, so unlocking each as it's named ends in success.
+fn is_fair(with_locks: Refusal?, without_locks: Refusal?, scale: Bands) -> Bool {
+  if with_locks is some(:locked(name)) {
+    without_locks is none and scale.all[1..].any(band => band.name == name and band.is_low_locked)
+  } else {
+    with_locks == without_locks
+  }
+}
+
 fn refusal_of(attempt: fn() -> List<Change> fails Refusal) -> Refusal? {
   _ = attempt() catch refusal { return refusal }
   none
 }
+
+// Lemmas, some of which revision_blame.stet uses too.
 
 proof fn locks_take_no_room(free: [Band], bands: [Band]) {
   require is_without_locks(free, bands)

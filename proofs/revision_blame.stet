@@ -1,5 +1,5 @@
-// Nobody is sent to unlock a boundary for a revision that would fail anyway. As in blame.stet, the
-// same steps are made twice, with locks and without, and the two are compared after each.
+// Nobody is sent to unlock a boundary for a revision that would fail anyway. As in edit_blame.stet,
+// the same steps are made twice, with locks and without, and the two are compared after each.
 
 part of proved
 
@@ -25,6 +25,8 @@ pub proof fn revision_blames_fairly(scale: Bands, revision: [Step]) {
 
   runs_agree(scale, revision)
 }
+
+// Lemmas.
 
 // Locks change nothing but whether a step is refused as `locked`.
 spec fn outcomes_agree(with_locks: Outcome, free: Outcome) -> Bool {
