@@ -37,7 +37,7 @@ pub fn no_resize_is_better(edit scale: Bands, i: Size, rival: [Band]) {
   _ = scale.resize(copy scale.all[i].name, rival[i].low, rival[i].high) catch refusal {
     proof fault_below(scale, rival, i, refusal)
     proof fault_above(scale, rival, i + 1, refusal)
-    proof shift_loses_boundary(before, rival, i)
+    proof moved_boundaries_are_lost(before, rival)
     proof fault_is_illegal(scale, rival, refusal)
     fail refusal
   }
@@ -110,11 +110,7 @@ pub proof fn no_move_of_the_bottom_is_better(scale: Bands, to: Int, rival: [Band
   }
 
   needs_room(scale.all, rival)
-  prove every j, was in scale.all {
-    if rival[j].low != was.low { not keeps_boundary(scale.all, rival, was.low) }
-  } by {
-    shift_loses_boundary(scale.all, rival, j)
-  }
+  moved_boundaries_are_lost(scale.all, rival)
 }
 
 // The same for a shift. Here a rival has each boundary between two bands moved by that much. If
@@ -125,11 +121,7 @@ pub proof fn no_shift_is_refused_in_vain(scale: Bands, by: Int, rival: [Band]) {
   claim not (scale.preview([:shift_boundaries(by)]) fails _)
   claim if scale.preview([:shift_boundaries(by)]) returns curved { curved.scale.all == rival }
 
-  prove every j, was in scale.all {
-    if rival[j].low != was.low { not keeps_boundary(scale.all, rival, was.low) }
-  } by {
-    shift_loses_boundary(scale.all, rival, j)
-  }
+  moved_boundaries_are_lost(scale.all, rival)
 
   // Without this step, the search is long.
   if scale.preview([:shift_boundaries(by)]) returns curved {
@@ -251,17 +243,15 @@ proof fn fault_above(scale: Bands, rival: [Band], i: Int, refusal: Refusal) {
   }
 
   needs_room(scale.all[i..], rival[i..])
-  prove every j, was in scale.all {
-    if rival[j].low != was.low { not keeps_boundary(scale.all, rival, was.low) }
-  } by {
-    shift_loses_boundary(scale.all, rival, j)
-  }
+  moved_boundaries_are_lost(scale.all, rival)
 }
 
 // No other band can stand in for one that has left a boundary, since it would have to cross it.
-proof fn shift_loses_boundary(before: [Band], rival: [Band], i: Int) {
-  require is_chain(before) and is_rival(rival, before) and 0 <= i < before.size
-  claim if rival[i].low != before[i].low { not keeps_boundary(before, rival, before[i].low) }
+proof fn moved_boundaries_are_lost(before: [Band], rival: [Band]) {
+  require is_chain(before) and is_rival(rival, before)
+  claim every i, was in before {
+    if rival[i].low != was.low { not keeps_boundary(before, rival, was.low) }
+  }
 }
 
 // As fault_above, for the bands above a new one at i.
