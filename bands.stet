@@ -18,21 +18,20 @@ import ./band {
   chain_is_ordered, covers, has_unique_names, is_chain, is_without_locks, keeps_locks,
   with_lock_passed,
 }
-import ./changes { changes_between, is_exact_report }
+import ./comparing { are_exact_changes, changes_between, is_exact_report, report_between }
 import ./constraints { are_exact_constraints, constraints_between }
 import ./pushing {
   check_locks, fit_above, fit_below, fits_above, fits_below, has_room_above, has_room_below,
   is_pushed_down, is_pushed_up, locks_stay, room_for,
 }
-import ./report as reports { is_exact_comparison, report_between }
 import ./steps
 
 pub type Band = band.Band
-pub type Change = changes.Change
+pub type Change = comparing.Change
 pub type ConstraintReport = constraints.ConstraintReport
-pub type Report = reports.Report
+pub type Report = comparing.Report
 pub type Step = steps.Step
-pub type Stretch = reports.Stretch
+pub type Stretch = comparing.Stretch
 pub type Width = band.Width
 pub type WidthChange = constraints.WidthChange
 
@@ -91,7 +90,7 @@ pub fn Bands.band_named(self, name: Str) -> read Band? {
 
 // Returns the values that are in a different band in `after`, or are in only one of the ranges.
 pub fn compare(before: Bands, after: Bands) -> Report {
-  claim is_exact_comparison(result, before.all, after.all)
+  claim is_exact_report(result, before.all, after.all)
 
   report_between(before.all, after.all)
 }

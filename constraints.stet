@@ -73,10 +73,14 @@ fn width_changes(before: [Band], after: [Band]) -> List<WidthChange> {
   changes
 }
 
-pub spec fn are_exact_constraints(report: ConstraintReport, before: [Band], after: [Band]) -> Bool {
-  are_locks_only_in(report.locks_lost, before, after)
-    and are_locks_only_in(report.locks_gained, after, before)
-    and are_width_changes(report.min_widths, before, after)
+pub spec fn are_exact_constraints(
+  constraints: ConstraintReport,
+  before: [Band],
+  after: [Band],
+) -> Bool {
+  are_locks_only_in(constraints.locks_lost, before, after)
+    and are_locks_only_in(constraints.locks_gained, after, before)
+    and are_width_changes(constraints.min_widths, before, after)
 }
 
 // Every place that's listed is locked only in `bands`, and every such place is listed, in order.

@@ -259,7 +259,7 @@ fn Bands.replace_all(edit self, take edited: List<Band>) -> List<Change> {
   claim @all == old edited and @low == old @low and @high == old @high
   claim is_safe_edit(old @all, @all, result)
 
-  report = changes_between(@all, edited)
+  changes = changes_between(@all, edited)
   @all = edited
-  report
+  changes
 }

@@ -20,6 +20,6 @@ import ./bands {
   Bands, Change, ConstraintReport, Outcome, Preview, Refusal, Report, Step, Stretch, Width, is_made,
   is_safe_edit, one_at_a_time, outcome_of, stops_above, stops_below, stops_insert, stops_step,
 }
+import ./comparing { is_exact_report }
 import ./constraints { are_exact_constraints }
-import ./report { is_exact_comparison }
 import ./pushing { is_pushed_down, is_pushed_up, room_for }

@@ -46,7 +46,7 @@ pub fn Bands.preview(self, revision: [Step]) -> Preview fails RefusedStep {
   spec with_locks = one_at_a_time(self, revision, ignores_locks: false)
   spec ignoring_locks = one_at_a_time(self, revision, ignores_locks: true)
   claim if succeeds { with_locks == :made(result.scale) }
-  claim if succeeds { is_exact_comparison(result.report, @all, result.scale.all) }
+  claim if succeeds { is_exact_report(result.report, @all, result.scale.all) }
   claim if succeeds {
     are_exact_constraints(result.constraints, @all, result.scale.all)
   }

@@ -42,7 +42,7 @@ spec fn lists_nothing(preview: Preview) -> Bool {
 
 // The two scales begin together, and each band ends where the other scale's does.
 proof fn bands_agree(before: Bands, after: Bands, preview: Preview, count: Int) {
-  require lists_nothing(preview) and is_exact_comparison(preview.report, before.all, after.all)
+  require lists_nothing(preview) and is_exact_report(preview.report, before.all, after.all)
   require are_exact_constraints(preview.constraints, before.all, after.all)
   require 0 <= count <= min(before.all.size, after.all.size)
   claim every i in 0..count { before.all[i] == after.all[i] }

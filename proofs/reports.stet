@@ -5,12 +5,12 @@ part of proved
 
 // Someone who reclassifies only the reported stretches, after any edit, misses no value, touches
 // none in vain, and puts each in the band that a lookup would find.
-pub proof fn reclassifying_is_enough(before: Bands, after: Bands, report: [Change], value: Int) {
+pub proof fn reclassifying_is_enough(before: Bands, after: Bands, changes: [Change], value: Int) {
   require before.low == after.low and before.high == after.high
-  require is_safe_edit(before.all, after.all, report)
+  require is_safe_edit(before.all, after.all, changes)
   claim (before.band_for(value)?.name != after.band_for(value)?.name)
-    == any change in report { change.low <= value <= change.high }
-  claim every change in report {
+    == any change in changes { change.low <= value <= change.high }
+  claim every change in changes {
     if change.low <= value <= change.high {
       before.band_for(value)?.name == change.from and after.band_for(value)?.name == change.to
     }
@@ -19,7 +19,7 @@ pub proof fn reclassifying_is_enough(before: Bands, after: Bands, report: [Chang
 
 // Someone who acts on the report misses no value, touches none in vain, and has the right names.
 pub proof fn report_tells_of_each_value(before: Bands, after: Bands, report: Report, value: Int) {
-  require is_exact_comparison(report, before.all, after.all)
+  require is_exact_report(report, before.all, after.all)
 
   spec was = before.band_for(value)?.name
   spec now = after.band_for(value)?.name
@@ -38,7 +38,7 @@ pub proof fn report_tells_of_each_value(before: Bands, after: Bands, report: Rep
 
 // No stretch could take in the value next to it.
 pub proof fn stretches_are_longest(before: Bands, after: Bands, report: Report, value: Int) {
-  require is_exact_comparison(report, before.all, after.all)
+  require is_exact_report(report, before.all, after.all)
 
   spec was = before.band_for(value)?.name
   spec now = after.band_for(value)?.name

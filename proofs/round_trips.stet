@@ -1,10 +1,10 @@
-// Whoever reads a report, the bands or a revision from JSON gets just what was written.
+// Whoever reads changes, bands, a revision or a report from JSON gets just what was written.
 
 part of proved
 
-pub proof fn changes_read_back(change: Change, report: List<Change>) {
+pub proof fn changes_read_back(change: Change, changes: List<Change>) {
   claim json.try_decode<Change>(json.encode(change)) == change
-  claim json.try_decode<List<Change>>(json.encode(report)) == report
+  claim json.try_decode<List<Change>>(json.encode(changes)) == changes
 }
 
 pub proof fn bands_read_back(band: Band, all: List<Band>) {

@@ -4,9 +4,9 @@
 part of bands
 
 // What every edit promises, besides the claims on Bands itself. Callers may use this in their own
-// claims.
+// claims, so its parameters' names are public too. `report` is the changes that the edit returned.
 pub spec fn is_safe_edit(before: [Band], after: [Band], report: [Change]) -> Bool {
-  keeps_locks(before, after) and is_exact_report(report, before, after)
+  keeps_locks(before, after) and are_exact_changes(report, before, after)
 }
 
 spec fn Bands.fits_between(self, lower: [Band], band: Band, upper: [Band]) -> Bool {

@@ -4,14 +4,14 @@ import json
 import ./support/helpers { highest, lowest }
 import ./support/scales { heavier_bracket, loose_grades, rate_card }
 
-test "a report is written with its fields' names, and reads back equal" {
+test "an edit's changes are written with their fields' names, and read back equal" {
   var scale = loose_grades()
-  report = scale.insert_above("C", Band { name: "X", low: 75, high: 76 })
-  written = json.encode(report)
+  changes = scale.insert_above("C", Band { name: "X", low: 75, high: 76 })
+  written = json.encode(changes)
   expect written
     == `[{"low":75,"high":76,"from":"C","to":"X"},{"low":77,"high":79,"from":"C","to":"B"}]`
-  expect json.decode<List<Change>>(written) == report
-  expect json.decode<Change>(json.encode(report[0])) == report[0]
+  expect json.decode<List<Change>>(written) == changes
+  expect json.decode<Change>(json.encode(changes[0])) == changes[0]
 }
 
 test "a band is written with its fields' names, and reads back equal" {
