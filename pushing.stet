@@ -44,7 +44,8 @@ pub fn fit_above(run: [Band], boundary: i128) -> List<Band> fails Refusal {
   fitted
 }
 
-// Returns the run, made to end just below the boundary.
+// Returns the run, made to end just below the boundary. This mirrors fit_above, except that a
+// boundary is a band's low in both, so here it's one more than `high`.
 pub fn fit_below(run: [Band], boundary: i128) -> List<Band> fails Refusal {
   proved require is_chain(run) and Int.min_value() <= boundary <= Int.max_value() + 1
   claim succeeds == has_room_below(run, boundary)
@@ -59,19 +60,17 @@ pub fn fit_below(run: [Band], boundary: i128) -> List<Band> fails Refusal {
   for i, band in reverse run {
     // The bands from i up are done. Each was pushed no further than it had to be.
     invariant is_pushed_down(run[i..], fitted[i..])
-    invariant every j in i..run.size {
-      fitted[j].low == min(run[j].low, boundary - room_for(run[j..]))
-    }
+    invariant is_packed_below(run[i..], fitted[i..], boundary)  // This says where each begins.
 
+    // The next band ends where it did, unless those above it need more room.
     invariant high + 1
       == if i == run.size { boundary } else { min(run[i].low, boundary - room_for(run[i..])) }
     invariant if i < run.size {
       covers(fitted[i..], high + 1, boundary - 1) and high + 1 >= run[0].low
     }
 
-    is_pushed = high < i128(band.low) + band.min_width - 1
     if high < i128(run[0].low) + band.min_width - 1 { fail :no_room }
-    low = if is_pushed { Int(high - band.min_width + 1) } else { band.low }
+    low = min(band.low, Int(high - band.min_width + 1))
     fitted[i] = Band { ..band, low, high: Int(high) }
     high = i128(low) - 1
   }
