@@ -45,7 +45,6 @@ pub fn changes_between(before: [Band], after: [Band]) -> List<Change> {
   claim are_exact_changes(result, before, after)
 
   proof chain_is_ordered(before)
-  proof chain_is_ordered(after)
   var changes = List<Change>(), i = 0, j = 0
   while i < before.size and j < after.size {
     invariant if i < before.size and j < after.size {
