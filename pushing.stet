@@ -5,8 +5,8 @@
 // Fitting ignores locks. An edit checks those last, once both of its sides are known to fit, so
 // that it blames a lock only if nothing else is in the way.
 //
-// A boundary is given as the first value above it. The sums are done in i128s, since the range may
-// reach either end of Int.
+// A boundary is given as the first value above it. A sum that could pass an end of the range is
+// done in i128s, since the range may reach either end of Int.
 
 import ./band { Band, chain_is_ordered, covers, is_chain }
 import ./bands { Refusal }
@@ -36,7 +36,7 @@ pub fn fit_above(run: [Band], boundary: i128) -> List<Band> fails Refusal {
     }
 
     if low > i128(run[run.size - 1].high) - band.min_width + 1 { fail :no_room }
-    high = max(band.high, Int(low + band.min_width - 1))
+    high = max(band.high, Int(low) + (band.min_width - 1))
     fitted[i] = Band { ..band, low: Int(low), high }
     low = i128(high) + 1
   }
@@ -70,7 +70,7 @@ pub fn fit_below(run: [Band], boundary: i128) -> List<Band> fails Refusal {
     }
 
     if high < i128(run[0].low) + band.min_width - 1 { fail :no_room }
-    low = min(band.low, Int(high - band.min_width + 1))
+    low = min(band.low, Int(high) - (band.min_width - 1))
     fitted[i] = Band { ..band, low, high: Int(high) }
     high = i128(low) - 1
   }
